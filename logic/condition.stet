@@ -1,6 +1,7 @@
 // The tree that an application passes in, and what it means. The proofs measure the simplified
 // condition against `Condition.accepts`, so keep that plain.
 
+import ./tree { Test }
 import ./value { Bound, Value }
 
 pub type Condition =
@@ -55,6 +56,11 @@ pub fn Comparison.holds(self, entry: Entry) -> Bool {
     :passes(check) => entry.passed.has(check)
     :does_not_pass(check) => not entry.passed.has(check)
   }
+}
+
+pub Comparison is Test {
+  Input = Entry
+  spec fn is_true_of(self, entry: Entry) -> Bool { @holds(entry) }
 }
 
 // Returns none for SQL's unknown.

@@ -115,15 +115,17 @@ spec fn all_precede(done: [Mark], marks: [Mark], next: Int) -> Bool {
   }
 }
 
+pub spec fn sets_have(joiner: Joiner, sets: [ValueSet], value: Value) -> Bool {
+  match joiner {
+    :all_of => sets.all(set => set.has(value))
+    :any_of => sets.any(set => set.has(value))
+  }
+}
+
 // Combines in halves, since adding n sets one at a time would take n² steps.
 pub fn combine_all(joiner: Joiner, sets: [ValueSet]) -> ValueSet {
   claim terminates
-  claim every value: Value {
-    result.has(value) == match joiner {
-      :all_of => sets.all(set => set.has(value))
-      :any_of => sets.any(set => set.has(value))
-    }
-  }
+  claim every value: Value { result.has(value) == sets_have(joiner, sets, value) }
 
   if sets.is_empty() { return ValueSet.uniform(joiner.neutral()) }
   if sets.size == 1 { return sets[0] }
