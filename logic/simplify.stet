@@ -1,0 +1,198 @@
+// Pushes a condition's negations inward, and merges what each group says about the same field.
+
+import ./condition { Case, Comparison, Condition, Entry, Logic }
+import ./joiner { Joiner }
+import ./predicate { Predicate, merged }
+import ./tree { Test, Tree, flattened, group_holds }
+
+// All that a group says about one field. A missing value is settled here, so the predicate is only
+// about values that are present, and it can be negated and merged by ordinary logic.
+pub data Clause { field: Text, accepts_missing: Bool, predicate: Predicate }
+
+pub Clause is Test {
+  Input = Case
+  spec fn is_true_of(self, case: Case) -> Bool {
+    if case.get(@field) is some(entry) { @predicate.holds(entry) } else { @accepts_missing }
+  }
+}
+
+pub type Simplified = Tree<Clause>
+
+// `required` has the fields that are never missing.
+pub fn simplified(condition: Condition, logic: Logic, required: Set<Text>) -> Simplified {
+  claim every case: Case {
+    if has_all(case, required) { result.holds(case) == condition.accepts(case, logic) }
+  }
+
+  cases_giving(true, condition, logic, required)
+}
+
+pub spec fn has_all(case: Case, fields: Set<Text>) -> Bool {
+  every field in fields { case.has(field) }
+}
+
+// Describes the cases for which the condition has this answer.
+fn cases_giving(
+  answer: Bool,
+  condition: Condition,
+  logic: Logic,
+  required: Set<Text>,
+) -> Simplified {
+  claim terminates
+  claim every case: Case {
+    if has_all(case, required) { result.holds(case) == condition.gives(answer, case, logic) }
+  }
+
+  match condition {
+    :negated(inner) => cases_giving(not answer, inner, logic, required)
+    :field(field, comparison) => {
+      accepts_missing = comparison.answer_if_missing(logic) == answer
+      predicate: Predicate = if answer { :leaf(comparison) } else { negation(comparison) }
+      settled(Clause { field, accepts_missing, predicate: merged(:all_of, [predicate]) }, required)
+    }
+    :all_of(parts) | :any_of(parts) => {
+      joiner: Joiner = if (condition is :all_of(_)) == answer { :all_of } else { :any_of }
+      var trees = List<Simplified>()
+      for at, part in parts {
+        invariant trees.size == at
+        invariant every i in 0..at {
+          every case: Case {
+            if has_all(case, required) {
+              trees[i].holds(case) == parts[i].gives(answer, case, logic)
+            }
+          }
+        }
+
+        trees.push(cases_giving(answer, part, logic, required))
+      }
+
+      gathered(joiner, trees, required)
+    }
+  }
+}
+
+fn negation(comparison: Comparison) -> Predicate {
+  claim every entry: Entry { result.holds(entry) == not comparison.holds(entry) }
+
+  match comparison {
+    :missing => :leaf(:present)
+    :present => :leaf(:missing)
+    :equal(value) => :leaf(:not_equal(value))
+    :not_equal(value) => :leaf(:equal(value))
+    :one_of(values) => :leaf(:none_of(values))
+    :none_of(values) => :leaf(:one_of(values))
+    :less_than(value) => :leaf(:at_least(value))
+    :at_most(value) => :leaf(:more_than(value))
+    :more_than(value) => :leaf(:at_most(value))
+    :at_least(value) => :leaf(:less_than(value))
+    :passes(check) => :leaf(:does_not_pass(check))
+    :does_not_pass(check) => :leaf(:passes(check))
+    :between(low, high) => :group(:any_of, [
+      :leaf(if low.is_included { :less_than(low.value) } else { :at_most(low.value) }),
+      :leaf(if high.is_included { :more_than(high.value) } else { :at_least(high.value) }),
+    ])
+  }
+}
+
+// Replaces a clause that accepts every case, or none, with a constant.
+fn settled(take clause: Clause, required: Set<Text>) -> Simplified {
+  claim every case: Case {
+    if has_all(case, required) { result.holds(case) == (old clause).is_true_of(case) }
+  }
+
+  for answer in [true, false] {
+    if clause.predicate.is_constant(answer)
+        and (clause.accepts_missing == answer or required.has(clause.field)) {
+      return Tree.constant(answer)
+    }
+  }
+
+  :leaf(clause)
+}
+
+// Makes a group with one clause for each field, in order of first mention, and then its subgroups.
+fn gathered(joiner: Joiner, take trees: List<Simplified>, required: Set<Text>) -> Simplified {
+  claim every case: Case {
+    if has_all(case, required) { result.holds(case) == group_holds(joiner, old trees, case) }
+  }
+
+  var clauses = List<Clause>(), subgroups = List<Simplified>()
+  flat = flattened(joiner, trees)
+  spec all = flat
+  for at, tree in take flat {
+    invariant every case: Case {
+      group_holds(joiner, all[..at], case)
+        == joiner.apply(clauses_hold(joiner, clauses, case), group_holds(joiner, subgroups, case))
+    }
+
+    match take tree {
+      :leaf(clause) => clauses.push(clause)
+      subgroup => subgroups.push(subgroup)
+    }
+  }
+
+  Tree.joined(joiner, merged_by_field(joiner, clauses, required) + subgroups)
+}
+
+fn merged_by_field(joiner: Joiner, clauses: [Clause], required: Set<Text>) -> List<Simplified> {
+  claim every case: Case {
+    if has_all(case, required) {
+      group_holds(joiner, result, case) == clauses_hold(joiner, clauses, case)
+    }
+  }
+
+  by_field = clauses.group_by(clause => clause.field)
+  prove every field, group in by_field {
+    every clause in group { clause.field == field and clauses.has(clause) }
+  }
+
+  prove every clause in clauses {
+    by_field.get(clause.field) is some(group) and group.has(clause)
+  }
+
+  groups = by_field.entry_list()
+  prove every clause in clauses {
+    any group in groups { group.value.has(clause) }
+  }
+
+  prove every group in groups {
+    every clause in group.value { clause.field == group.key and clauses.has(clause) }
+  }
+
+  parts = groups.map(group => settled(merged_clause(joiner, group.key, group.value), required))
+  prove every i in 0..groups.size {
+    every case: Case {
+      if has_all(case, required) {
+        parts[i].holds(case) == clauses_hold(joiner, groups[i].value, case)
+      }
+    }
+  }
+
+  parts
+}
+
+spec fn clauses_hold(joiner: Joiner, clauses: [Clause], case: Case) -> Bool {
+  match joiner {
+    :all_of => clauses.all(clause => clause.is_true_of(case))
+    :any_of => clauses.any(clause => clause.is_true_of(case))
+  }
+}
+
+fn merged_clause(joiner: Joiner, field: Str, clauses: [Clause]) -> Clause {
+  proved require every clause in clauses { clause.field == field }
+  claim every case: Case {
+    result.is_true_of(case) == clauses_hold(joiner, clauses, case)
+  }
+
+  if clauses.size == 1 { return clauses[0] }
+  accepts_missing = match joiner {
+    :all_of => clauses.all(clause => clause.accepts_missing)
+    :any_of => clauses.any(clause => clause.accepts_missing)
+  }
+
+  Clause {
+    field,
+    accepts_missing,
+    predicate: merged(joiner, clauses.map(clause => clause.predicate)),
+  }
+}
