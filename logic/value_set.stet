@@ -124,6 +124,7 @@ pub spec fn sets_have(joiner: Joiner, sets: [ValueSet], value: Value) -> Bool {
 
 // Combines in halves, since adding n sets one at a time would take n² steps.
 pub fn combine_all(joiner: Joiner, sets: [ValueSet]) -> ValueSet {
+  // allow(deep-input): each level halves the list.
   claim terminates
   claim every value: Value { result.has(value) == sets_have(joiner, sets, value) }
 
