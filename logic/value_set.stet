@@ -124,12 +124,13 @@ pub spec fn sets_have(joiner: Joiner, sets: [ValueSet], value: Value) -> Bool {
 
 // Combines in halves, since adding n sets one at a time would take n² steps.
 pub fn combine_all(joiner: Joiner, sets: [ValueSet]) -> ValueSet {
-  // allow(deep-input): each level halves the list.
   claim terminates
   claim every value: Value { result.has(value) == sets_have(joiner, sets, value) }
 
   if sets.is_empty() { return ValueSet.uniform(joiner.neutral()) }
   if sets.size == 1 { return sets[0] }
   half = sets.size / 2
+
+  // allow(deep-input): each level halves the list.
   combine_all(joiner, sets[..half]).combined(joiner, combine_all(joiner, sets[half..]))
 }
