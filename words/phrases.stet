@@ -61,6 +61,10 @@ pub fn Field.template(self, phrase: Phrase) -> Str {
   if @kind is :date { phrase.for_dates() } else { phrase.usual }
 }
 
+pub fn Field.check(self, name: Str) -> read CheckPhrases? {
+  @checks.first_where(check => check.name == name)
+}
+
 pub data TableError { field: Text, words: Text, reason: TableFault }
 
 pub table TableFault | complaint: Str {
@@ -89,8 +93,8 @@ pub fn PhraseTable.new(fields: [Field], phrases: Map<Phrase, Text> = Map()) -> P
 
     if by_name.has(field.name) { field.refuse(field.name, :repeated) }
     field.reserve(field.subject, edit subjects)
-    field.check_templates()
-    field.check_kind()
+    field.vet_templates()
+    field.vet_kind()
     by_name[field.name] = field
   }
 
@@ -105,12 +109,12 @@ pub fn PhraseTable.required_fields(self) -> Set<Text> {
 
 // No two comparisons may read alike. Above all, that keeps an included bound from looking like an
 // excluded one.
-fn Field.check_templates(self) {
+fn Field.vet_templates(self) {
   var templates = Set<Text>(), check_names = Set<Text>()
   for phrase in Phrase.all {
     template = @template(phrase)
     @reserve(template, edit templates)
-    @check_slots(template, like: phrase.usual)
+    @vet_slots(template, like: phrase.usual)
   }
 
   for check in @checks {
@@ -120,15 +124,15 @@ fn Field.check_templates(self) {
     model = if check.passes.contains(value_slot) { value_slot } else { "" }
     for template in [check.passes, check.does_not_pass] {
       @reserve(template, edit templates)
-      @check_slots(template, like: model)
+      @vet_slots(template, like: model)
     }
   }
 }
 
-fn Field.check_kind(self) {
+fn Field.vet_kind(self) {
   match @kind {
     :number(unit) => {
-      for words in [unit.before, unit.after, unit.after_one else ""] { @check_printable(words) }
+      for words in [unit.before, unit.after, unit.after_one else ""] { @vet_printable(words) }
     }
     :choice(labels) => {
       var seen = Set<Text>()
@@ -140,7 +144,7 @@ fn Field.check_kind(self) {
 
 // Adds words to those in use. A reader wouldn't notice a difference of case or spacing.
 fn Field.reserve(self, words: Str, edit in_use: Set<Text>) {
-  @check_printable(words)
+  @vet_printable(words)
   key = unicode.name_key(unicode.words(words).join(" "))
   if key.is_empty() { @refuse(words, :blank) }
   if in_use.has(key) { @refuse(words, :repeated) }
@@ -148,11 +152,11 @@ fn Field.reserve(self, words: Str, edit in_use: Set<Text>) {
 }
 
 // A line break could pass for another line of an outline.
-fn Field.check_printable(self, words: Str) {
+fn Field.vet_printable(self, words: Str) {
   if words.chars.any(char => char.is_unsafe_to_print()) { @refuse(words, :unprintable) }
 }
 
-fn Field.check_slots(self, template: Str, like: Str) {
+fn Field.vet_slots(self, template: Str, like: Str) {
   if slots.any(slot => template.count(slot) != like.count(slot)) { @refuse(template, :wrong_slots) }
 }
 

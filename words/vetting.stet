@@ -1,0 +1,81 @@
+// Refuses a condition that the phrase table can't describe. This looks at the condition as it was
+// given, so that a mistake is reported even in a part that would be simplified away.
+
+import ../logic/condition { Check, Comparison, Condition }
+import ../logic/value { Value }
+import ./phrases { Field, PhraseTable, value_slot }
+
+pub data ConditionError { field: Text, reason: ConditionFault }
+
+pub type ConditionFault =
+  | unknown_field
+  | wrong_type
+  | unordered
+  | unknown_choice(Text)
+  | unknown_check(Text)
+  | wrong_operand(Text)
+
+ConditionError is Shown {
+  fn text(self) -> Text {
+    match @reason {
+      :unknown_field => "the phrase table has no field {@field}"
+      :wrong_type => "{@field} is compared with a value of another type"
+      :unordered => "{@field} has a bound, but isn't a number or a date"
+      :unknown_choice(code) => "{@field} has no choice {code}"
+      :unknown_check(name) => "{@field} has no check {name}"
+      :wrong_operand(name) => "the check {name} on {@field} lacks its operand, or takes none"
+    }
+  }
+}
+
+pub fn vet(condition: Condition, phrase_table: PhraseTable) fails ConditionError {
+  match condition {
+    :all_of(parts) | :any_of(parts) => for part in parts { vet(part, phrase_table) }
+    :negated(inner) => vet(inner, phrase_table)
+    :field(name, comparison) => {
+      field = phrase_table.field(name)
+        else fail ConditionError { field: name, reason: :unknown_field }
+      if comparison_fault(field, comparison) is some(reason) {
+        fail ConditionError { field: name, reason }
+      }
+    }
+  }
+}
+
+fn comparison_fault(field: Field, comparison: Comparison) -> ConditionFault? {
+  match comparison {
+    :missing | :present => none
+    :equal(value) | :not_equal(value) => value_fault(field, value)
+    :one_of(values) | :none_of(values) => {
+      value_fault(field, try values.first_where(value => value_fault(field, value) is not none))
+    }
+    :less_than(value) | :at_most(value) | :more_than(value) | :at_least(value) =>
+      bound_fault(field, value)
+    :between(low, high) => bound_fault(field, low.value) else bound_fault(field, high.value)
+    :passes(check) | :does_not_pass(check) => check_fault(field, check)
+  }
+}
+
+fn value_fault(field: Field, value: Value) -> ConditionFault? {
+  match (field.kind, value) {
+    (:number(_), :number(_)) | (:date, :date(_)) | (:text, :text(_)) => none
+    (:choice(labels), :text(code)) => if labels.has(code) { none } else { :unknown_choice(code) }
+    else => :wrong_type
+  }
+}
+
+// Applications sort text in many ways, so merging bounds on it could change what's accepted.
+fn bound_fault(field: Field, value: Value) -> ConditionFault? {
+  if field.kind is :text | :choice(_) { :unordered } else { value_fault(field, value) }
+}
+
+fn check_fault(field: Field, check: Check) -> ConditionFault? {
+  phrases = field.check(check.name) else return :unknown_check(check.name)
+  if phrases.passes.contains(value_slot) != (check.operand is not none) {
+    return :wrong_operand(check.name)
+  }
+
+  // An operand may be of any type, but a choice is shown by its label.
+  operand = try check.operand
+  if field.kind is :choice(_) and operand is :text(_) { value_fault(field, operand) } else { none }
+}
