@@ -1,0 +1,117 @@
+// Puts one comparison into words, such as "is at least $9.50".
+
+import unicode
+import ../logic/condition { Comparison }
+import ../logic/value { Number, Value }
+import ./phrases { Field, Phrase, Unit, high_slot, low_slot, value_slot, values_slot }
+
+// The comparison has to have passed `vet`.
+pub fn worded(field: Field, comparison: Comparison) -> Text {
+  template = template_for(field, comparison)
+  match comparison {
+    :missing | :present => template
+    :equal(value)
+        | :not_equal(value)
+        | :less_than(value)
+        | :at_most(value)
+        | :more_than(value)
+        | :at_least(value) => {
+      template.replace(value_slot, shown(field, value))
+    }
+    :one_of(values) | :none_of(values) => {
+      template.replace(values_slot, series(values.map(value => shown(field, value)), "or"))
+    }
+    :between(low, high) => {
+      // Splitting first keeps a placeholder from being found in what was put in for the other.
+      pieces = template.split_text(low_slot)
+        .map(piece => piece.replace(high_slot, shown(field, high.value)))
+      pieces.join(shown(field, low.value))
+    }
+    :passes(check) | :does_not_pass(check) => match check.operand {
+      // An operand needn't be in the field's unit, as in "has <value> digits".
+      some(:number(number)) => template.replace(value_slot, number.digits())
+      some(operand) => template.replace(value_slot, shown(field, operand))
+      none => template
+    }
+  }
+}
+
+pub fn template_for(field: Field, comparison: Comparison) -> Str {
+  match comparison {
+    :missing => field.template(:missing)
+    :present => field.template(:present)
+    :equal(_) => field.template(:equal)
+    :not_equal(_) => field.template(:not_equal)
+    :one_of(_) => field.template(:one_of)
+    :none_of(_) => field.template(:none_of)
+    :less_than(_) => field.template(:less_than)
+    :at_most(_) => field.template(:at_most)
+    :more_than(_) => field.template(:more_than)
+    :at_least(_) => field.template(:at_least)
+    :between(low, high) => field.template(range_phrase(low.is_included, high.is_included))
+    :passes(check) => field.check(check.name)?.passes else panic("the check was vetted")
+    :does_not_pass(check) =>
+      field.check(check.name)?.does_not_pass else panic("the check was vetted")
+  }
+}
+
+table range_phrase(includes_low: Bool, includes_high: Bool) -> Phrase {
+  true  | true  => :between_including_both
+  true  | false => :between_including_low
+  false | true  => :between_including_high
+  false | false => :between_excluding_both
+}
+
+// Writes "a or b", or "a, b, or c".
+pub fn series(items: [Text], conjunction: Str) -> Text {
+  if items.size <= 2 { return items.join(" {conjunction} ") }
+  "{items[..items.size - 1].join(", ")}, {conjunction} {items[items.size - 1]}"
+}
+
+fn shown(field: Field, value: Value) -> Text {
+  match (value, field.kind) {
+    (:number(number), :number(unit)) => with_unit(number, unit)
+    (:number(number), _) => number.digits()
+    (:date(date), _) => "{date}"
+    (:text(code), :choice(labels)) => quoted(labels.get(code) else panic("the choice was vetted"))
+    (:text(text), _) => quoted(text)
+  }
+}
+
+// There are no separators for thousands, since those would look like the commas of a list.
+fn with_unit(number: Number, unit: Unit) -> Text {
+  digits = number.digits(unit.min_places)
+  after = if digits == "1" { unit.after_one else unit.after } else { unit.after }
+  if digits.strip_prefix("-") is some(size) {
+    "-{unit.before}{size}{after}"
+  } else {
+    "{unit.before}{digits}{after}"
+  }
+}
+
+// A text is always quoted, and nothing in it can end the quote or the line. So a value such as
+// "Trinidad and Tobago" or "missing" can't be read as part of the condition.
+fn quoted(text: Str) -> Text {
+  var out = "\""
+  for char in text.chars {
+    if char == '\n' {
+      out.add(`\n`)
+    } else if char.is_unsafe_to_print() or is_invisible(char) {
+      out.add("\\u\{{Int(char).hex(4)}}")
+    } else {
+      if char == '\\' or is_quote_mark(char) { out.push('\\') }
+      out.push_char(char)
+    }
+  }
+
+  out + "\""
+}
+
+pub fn is_quote_mark(char: Char) -> Bool {
+  char is '"' | '“' | '”' | '„' | '\u{201f}' | '\u{2033}' | '\u{ff02}'
+}
+
+// Joiners and variation selectors are left alone, since some scripts and emoji need them.
+fn is_invisible(char: Char) -> Bool {
+  unicode.is_default_ignorable(char) and Int(char) is not 0x200c | 0x200d | 0xfe00..=0xfe0f
+}

@@ -1,0 +1,68 @@
+import time
+import ../logic/condition { Check }
+import ../logic/value { Bound }
+import ./sample_table { check_of, n, sample_table }
+
+type Cents = Decimal(2)
+type Mills = Decimal(3)
+
+fn say(name: Str, comparison: Comparison) -> Text {
+  phrase_table = sample_table()
+  worded(phrase_table.field(name) else panic("no such field"), comparison)
+}
+
+fn ages(includes_low: Bool, includes_high: Bool) -> Text {
+  low = Bound { value: n(18), is_included: includes_low }
+  say("age", :between(low, Bound { value: n(65), is_included: includes_high }))
+}
+
+test "each bound says whether it's included" {
+  expect say("age", :less_than(n(18))) == "is less than 18"
+  expect say("age", :at_most(n(18))) == "is at most 18"
+  expect say("age", :more_than(n(18))) == "is more than 18"
+  expect say("age", :at_least(n(18))) == "is at least 18"
+  expect ages(true, true) == "is between 18 and 65 inclusive"
+  expect ages(true, false) == "is between 18 (included) and 65 (excluded)"
+  expect ages(false, true) == "is between 18 (excluded) and 65 (included)"
+  expect ages(false, false) == "is between 18 (excluded) and 65 (excluded)"
+}
+
+test "dates have their own words for bounds" {
+  day = Value.date(time.Date.of(2027, 3, 1) else panic("that's a date"))
+  expect say("joined", :less_than(day)) == "is before 2027-03-01"
+  expect say("joined", :at_most(day)) == "is 2027-03-01 at the latest"
+  expect say("joined", :more_than(day)) == "is after 2027-03-01"
+  expect say("joined", :at_least(day)) == "is 2027-03-01 at the earliest"
+}
+
+test "a number has its unit, and keeps all of its digits" {
+  expect say("balance", :equal(Value.decimal(Cents.units(-950)))) == "is -$9.50"
+  expect say("balance", :equal(Value.decimal(Mills.units(9999)))) == "is $9.999"
+  expect say("stay", :one_of([n(1), n(2), n(1000)]))
+    == "is one of 1 night, 2 nights, or 1000 nights"
+}
+
+test "a choice is shown by its label" {
+  expect say("country", :none_of([:text("FR"), :text("TT")]))
+    == `is none of "France" or "Trinidad and Tobago"`
+  expect say("country", :passes(check_of("borders", "ES"))) == `borders "Spain"`
+}
+
+test "a check uses the application's words" {
+  expect say("email", :does_not_pass(check_of("contains", "<value>")))
+    == `does not contain "<value>"`
+  expect say("email", :passes(Check { name: "contains", operand: n(7) })) == "contains 7"
+  expect say("email", :passes(Check { name: "verified" })) == "is verified"
+}
+
+test "a text can't end its quote or its line, or hide a character" {
+  expect quoted(`a" or "b\`) == `"a\" or \"b\\"`
+  expect quoted("a” or “b") == `"a\” or \“b"`
+  expect quoted("a\n- b\u{202e}\u{200b}") == `"a\n- b\u{202e}\u{200b}"`
+  expect quoted("") == `""`
+}
+
+test "different texts are quoted differently, on one line" (a: Text, b: Text) {
+  expect (quoted(a) == quoted(b)) == (a == b)
+  expect not quoted(a).chars.any(char => char.is_unsafe_to_print())
+}
