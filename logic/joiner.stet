@@ -1,15 +1,8 @@
 // "And" and "or", as a value, so that code for groups is written once.
 
-pub table Joiner | word: Str {
-  all_of         | "and"
-  any_of         | "or"
-}
-
-pub fn Joiner.opposite(self) -> Joiner {
-  match self {
-    :all_of => :any_of
-    :any_of => :all_of
-  }
+pub table Joiner | word: Str | marker: Str {
+  all_of         | "and"     | "both"
+  any_of         | "or"      | "either"
 }
 
 pub fn Joiner.apply(self, a: Bool, b: Bool) -> Bool {

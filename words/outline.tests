@@ -14,9 +14,7 @@ test "each group has a heading, and each subject is stated once" {
 
   expect outline(condition) == """
     All of these are true:
-    - for age, at least one of these is true:
-      - is missing
-      - is less than 18
+    - age is missing or is less than 18
     - at least one of these is true:
       - score is more than 7
       - country is "France"
@@ -30,5 +28,15 @@ test "a field that can't be missing is never said to be missing or present" {
   expect outline(:field("score", :missing)) == "No case matches"
 }
 
-expect capitalized("âge is 3") == "Âge is 3"
-expect capitalized("iPhone model is 3") == "iPhone model is 3"
+test "what can't be said of a subject on one line is listed under it" {
+  gap = Condition.any_of([:field("score", :less_than(n(1))), :field("score", :more_than(n(5)))])
+  expect outline(:all_of([gap, :field("score", :none_of([n(0), n(9)]))])) == """
+    For score, at least one of these is true:
+    - all of these are true:
+      - is less than 1
+      - is not 0
+    - all of these are true:
+      - is more than 5
+      - is not 9
+    """
+}

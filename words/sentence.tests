@@ -1,0 +1,58 @@
+import ../logic/condition { Condition }
+import ./draft { drafted }
+import ./sample_table { check_of, n, sample_table }
+
+const adult = Condition.field("age", :at_least(n(18)))
+const french = Condition.field("country", :equal(:text("FR")))
+const nearby = Condition.field("country", :one_of([:text("FR"), :text("ES")]))
+const good = Condition.field("score", :more_than(n(7)))
+const in_debt = Condition.field("balance", :less_than(n(0)))
+
+fn sentence(condition: Condition) -> Text? {
+  sentence_of(drafted(condition, sample_table(), :two_valued))
+}
+
+test "one joiner needs no marker" {
+  expect sentence(:all_of([adult, french, good, :field("age", :at_most(n(65)))]))
+    == `Age is between 18 and 65 inclusive, country is "France", and score is more than 7.`
+  expect sentence(:negated(adult)) == "Age is missing or is less than 18."
+  expect sentence(:any_of([:negated(adult), good]))
+    == "Age is missing or is less than 18, or score is more than 7."
+}
+
+test "a subgroup is marked, and goes last" {
+  expect sentence(:all_of([:any_of([french, good]), adult]))
+    == `Age is at least 18, and either country is "France" or score is more than 7.`
+  expect sentence(:any_of([:all_of([french, good]), adult]))
+    == `Age is at least 18, or both country is "France" and score is more than 7.`
+}
+
+test "a group about one subject is marked, and ends at the next subject" {
+  expect sentence(:all_of([:negated(adult), :negated(french), good]))
+    == `Age is either missing or less than 18, and country is either missing or not "France", and score is more than 7.`
+  expect sentence(:all_of([:negated(:field("email", :passes(check_of("contains", "@")))), good]))
+    == `Email either is missing or does not contain "@", and score is more than 7.`
+}
+
+test "a list of values is set apart from what follows it" {
+  expect sentence(:all_of([nearby, adult]))
+    == `Country is one of "Spain" or "France", and age is at least 18.`
+  expect sentence(:all_of([adult, :any_of([good, nearby])]))
+    == `Age is at least 18, and either score is more than 7 or country is one of "Spain" or "France".`
+}
+
+test "there's no sentence where a group's end wouldn't show" {
+  expect sentence(:all_of([:any_of([adult, french]), :any_of([good, in_debt])])) is none
+  expect sentence(:all_of([adult, :any_of([french, :all_of([good, in_debt])])])) is none
+  expect sentence(:any_of([adult, :all_of([french, good, in_debt])])) is none
+  expect sentence(:all_of([good, :any_of([:negated(adult), french])])) is none
+  expect sentence(:all_of([adult, :any_of([nearby, good])])) is none
+}
+
+test "a condition that's always true or always false says so" {
+  expect sentence(:any_of([adult, :negated(adult)])) == "Every case matches."
+  expect sentence(:all_of([adult, :negated(adult)])) == "No case matches."
+}
+
+expect capitalized("âge is 3") == "Âge is 3"
+expect capitalized("iPhone model is 3") == "iPhone model is 3"
