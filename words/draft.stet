@@ -1,10 +1,11 @@
 // A simplified condition whose comparisons are in words, but whose layout isn't chosen yet.
 
-import ../logic/condition { Comparison, Condition, Logic }
+import ../logic/condition { Condition, Logic }
 import ../logic/joiner { Joiner }
 import ../logic/missing { spelled_out }
 import ../logic/predicate { Predicate }
 import ../logic/simplify { Simplified, simplified }
+import ./form { Form, form_of }
 import ./phrases { Field, PhraseTable }
 import ./vetting { ConditionError, vet }
 import ./wording { worded }
@@ -12,9 +13,6 @@ import ./wording { worded }
 // Each phrase is somewhere under one `about`, which has its subject. Only a whole draft can be an
 // empty group.
 pub type Draft = phrase(Text, Form) | about(Text, Draft) | group(Joiner, List<Draft>)
-
-// A phrase that lists values has an "or" of its own, which its "one of" or "none of" marks.
-pub type Form = plain | list
 
 pub fn drafted(condition: Condition, phrase_table: PhraseTable, logic: Logic) -> Draft
     fails ConditionError {
@@ -36,10 +34,6 @@ fn draft_of(tree: Simplified, phrase_table: PhraseTable) -> Draft {
 fn phrases_of(predicate: Predicate, field: Field) -> Draft {
   match predicate {
     :group(joiner, parts) => :group(joiner, parts.map(part => phrases_of(part, field)))
-    :leaf(comparison) => :phrase(worded(field, comparison), form_of(comparison))
+    :leaf(comparison) => :phrase(worded(field, comparison), form_of(field, comparison))
   }
-}
-
-fn form_of(comparison: Comparison) -> Form {
-  if comparison is :one_of(_) | :none_of(_) { :list } else { :plain }
 }

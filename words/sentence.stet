@@ -5,7 +5,8 @@
 
 import unicode
 import ../logic/joiner { Joiner }
-import ./draft { Draft, Form }
+import ./draft { Draft }
+import ./form { Form }
 import ./wording { series }
 
 pub fn sentence_of(draft: Draft) -> Text? { capitalized(try run_together(draft)) + "." }
@@ -17,7 +18,15 @@ pub fn run_together(draft: Draft) -> Text? {
     :about(subject, inner) => "{subject} {try run_together(inner)}"
     :group(:all_of, []) => "every case matches"
     :group(:any_of, []) => "no case matches"
-    :group(joiner, parts) => unmarked(joiner, parts)
+    :group(joiner, parts) => if has_loose_words(draft) { none } else { unmarked(joiner, parts) }
+  }
+}
+
+fn has_loose_words(draft: Draft) -> Bool {
+  match draft {
+    :phrase(_, form) => form is :loose
+    :about(_, inner) => has_loose_words(inner)
+    :group(_, parts) => parts.any(has_loose_words)
   }
 }
 

@@ -1,0 +1,51 @@
+// Finds the words in a phrase table that could be mistaken for the condition's own grouping.
+
+import unicode
+import ../logic/condition { Comparison }
+import ./phrases { Field, high_slot, low_slot, values_slot }
+import ./wording { is_quote_mark, template_for }
+
+// A list has an "or" of its own, which its "one of" or "none of" marks. A loose phrase has a joiner
+// that nothing marks, as "is red or amber" does, so it never shares a line with another.
+pub type Form = plain | list | loose
+
+const grouping_words: List<Text> = [
+  "and", "or", "nor", "but", "either", "neither", "both", "unless", "except",
+]
+
+pub fn form_of(field: Field, comparison: Comparison) -> Form {
+  template = template_for(field, comparison)
+  if could_group(field.subject) or has_loose_unit(field) { return :loose }
+
+  match comparison {
+    :one_of(_) | :none_of(_) => {
+      if template.contains(" of {values_slot}") and not could_group(template) {
+        :list
+      } else {
+        :loose
+      }
+    }
+    :between(_, _) => if could_group(without_range_joiner(template)) { :loose } else { :plain }
+    else => if could_group(template) { :loose } else { :plain }
+  }
+}
+
+fn has_loose_unit(field: Field) -> Bool {
+  field.kind is :number(unit)
+    and [unit.before, unit.after, unit.after_one else ""].any(words => could_group(words))
+}
+
+// In "between 1 and 5", the "between" marks the "and".
+fn without_range_joiner(template: Str) -> Text {
+  (start, rest) = template.cut_text("between {low_slot}")
+  (middle, end) = (rest else return template).cut_text(" and {high_slot}")
+  "{start} {middle} {end else ""}"
+}
+
+// A quote mark counts, since it could make the rest of the line look like a value.
+fn could_group(words: Str) -> Bool {
+  words.chars.any(char => char is ',' | ';' | '&' or is_quote_mark(char))
+    or unicode
+      .split_where(words, char => not unicode.is_letter(char))
+      .any(word => grouping_words.has(word.lower_ascii()))
+}
