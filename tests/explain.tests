@@ -1,0 +1,56 @@
+// Uses the package as an application would.
+
+import plainwords {
+  Condition, ConditionError, Field, Line, PhraseTable, Unit, Value, explain, outline,
+}
+
+const adult = Condition.field("age", :at_least(Value.whole(18)))
+const retired = Condition.field("age", :more_than(Value.whole(65)))
+const french = Condition.field("country", :equal(:text("France")))
+
+fn phrases() -> PhraseTable {
+  PhraseTable([
+    Field { name: "age", subject: "age", kind: :number(Unit {}) },
+    Field { name: "country", subject: "country", kind: :text, can_be_missing: false },
+  ])
+}
+
+test "a condition is a sentence if it can be" {
+  rule = Condition.all_of([adult, french, :negated(retired)])
+  expect explain(rule, phrases(), each(:sql, :two_valued))
+    == :sentence(`Age is between 18 and 65 inclusive and country is "France".`)
+}
+
+test "the text shows where the two logics differ" {
+  expect explain(:negated(adult), phrases(), :sql) == :sentence("Age is less than 18.")
+  expect explain(:negated(adult), phrases(), :two_valued)
+    == :sentence("Age is missing or is less than 18.")
+}
+
+test "a condition is an outline if it has to be" {
+  rule = Condition.any_of([:all_of([adult, french]), :all_of([retired, :negated(french)])])
+  expect "{explain(rule, phrases(), :sql)}" == """
+    At least one of these is true:
+    - all of these are true:
+      - age is at least 18
+      - country is "France"
+    - all of these are true:
+      - age is more than 65
+      - country is not "France"
+    """
+}
+
+test "an outline can be asked for, and drawn from its lines" {
+  expect outline(:all_of([adult, french]), phrases(), :sql) == :outline([
+    Line { depth: 0, text: "All of these are true:" },
+    Line { depth: 1, text: "age is at least 18" },
+    Line { depth: 1, text: `country is "France"` },
+  ])
+}
+
+test "a field that the table lacks is refused" {
+  expect explain(:any_of([adult, :field("agee", :missing)]), phrases(), :sql) fails ConditionError {
+    field: "agee",
+    reason: :unknown_field,
+  }
+}
