@@ -24,50 +24,82 @@ pub fn simplified(condition: Condition, logic: Logic, required: Set<Text>) -> Si
     if has_all(case, required) { result.holds(case) == condition.accepts(case, logic) }
   }
 
-  cases_giving(true, condition, logic, required)
+  var parts = List<Simplified>()
+  add_parts(edit parts, :all_of, answer: true, condition, logic, required)
+  gathered(:all_of, parts, required)
 }
 
 pub spec fn has_all(case: Case, fields: Set<Text>) -> Bool {
   every field in fields { case.has(field) }
 }
 
-// Describes the cases for which the condition has this answer.
-fn cases_giving(
+// Adds parts to a group, to describe the cases for which the condition has this answer. A nested
+// group with the same joiner adds to the same list. Otherwise a long chain of two-part groups, as a
+// fold builds, would be merged again at each level.
+fn add_parts(
+  edit group: List<Simplified>,
+  joiner: Joiner,
   answer: Bool,
   condition: Condition,
   logic: Logic,
   required: Set<Text>,
-) -> Simplified {
+) {
   claim terminates
   claim every case: Case {
-    if has_all(case, required) { result.holds(case) == condition.gives(answer, case, logic) }
+    if has_all(case, required) {
+      group_holds(joiner, group, case)
+        == joiner.apply(group_holds(joiner, old group, case), condition.gives(answer, case, logic))
+    }
   }
 
   match condition {
-    :negated(inner) => cases_giving(not answer, inner, logic, required)
+    :negated(inner) => add_parts(edit group, joiner, not answer, inner, logic, required)
     :field(field, comparison) => {
       accepts_missing = comparison.answer_if_missing(logic) == answer
       predicate: Predicate = if answer { :leaf(comparison) } else { negation(comparison) }
-      settled(Clause { field, accepts_missing, predicate: merged(:all_of, [predicate]) }, required)
+      group.push(
+        settled(
+          Clause { field, accepts_missing, predicate: merged(:all_of, [predicate]) },
+          required,
+        )
+      )
     }
     :all_of(parts) | :any_of(parts) => {
-      joiner: Joiner = if (condition is :all_of(_)) == answer { :all_of } else { :any_of }
-      var trees = List<Simplified>()
+      own_joiner: Joiner = if (condition is :all_of(_)) == answer { :all_of } else { :any_of }
+      var trees = if own_joiner == joiner { replace(edit group, []) } else { List<Simplified>() }
+      spec start = trees
       for at, part in parts {
-        invariant trees.size == at
-        invariant every i in 0..at {
-          every case: Case {
-            if has_all(case, required) {
-              trees[i].holds(case) == parts[i].gives(answer, case, logic)
-            }
+        invariant every case: Case {
+          if has_all(case, required) {
+            group_holds(own_joiner, trees, case) == own_joiner.apply(
+              group_holds(own_joiner, start, case),
+              parts_give(own_joiner, answer, parts[..at], case, logic),
+            )
           }
         }
 
-        trees.push(cases_giving(answer, part, logic, required))
+        add_parts(edit trees, own_joiner, answer, part, logic, required)
       }
 
-      gathered(joiner, trees, required)
+      if own_joiner == joiner {
+        group = trees
+      } else {
+        group.push(gathered(own_joiner, trees, required))
+      }
     }
+  }
+}
+
+spec fn parts_give(
+  joiner: Joiner,
+  answer: Bool,
+  parts: [Condition],
+  case: Case,
+  logic: Logic,
+) -> Bool {
+  match joiner {
+    :all_of => parts.all(part => part.gives(answer, case, logic))
+    :any_of => parts.any(part => part.gives(answer, case, logic))
   }
 }
 
