@@ -28,8 +28,8 @@ pub type Comparison =
 // A comparison of the application's own, such as "contains". Only its name and operand are known.
 pub data Check { name: Text, operand: Value? = none }
 
-// What comparing a missing value gives. In two-valued logic it's false, so its negation is true. In
-// SQL it's unknown, and so is its negation.
+// What comparing a missing value gives. In two-valued logic it's false, so its negation is true,
+// and so are `not_equal`, `none_of` and `does_not_pass`. In SQL all of those are unknown.
 pub type Logic = two_valued | sql
 
 // One thing that a condition accepts or rejects, such as an applicant. A field with no entry is
@@ -68,6 +68,10 @@ pub fn Comparison.answer_if_missing(self, logic: Logic) -> Bool? {
   match self {
     :missing => true
     :present => false
+    // Even in SQL, it's known that nothing is in an empty list.
+    :one_of([]) => false
+    :none_of([]) => true
+    :not_equal(_) | :none_of(_) | :does_not_pass(_) => if logic is :sql { none } else { true }
     else => if logic is :sql { none } else { false }
   }
 }

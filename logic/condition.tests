@@ -27,6 +27,25 @@ test "a negated comparison accepts a missing value only in two-valued logic" {
   expect not Condition.negated(adult).accepts(Map(), :sql)
 }
 
+test "a negative comparison is the negation of its positive one, even for a missing value" {
+  logic = each(Logic.all)
+  five = Value.whole(5)
+  even = Check { name: "even" }
+  (positive, negative) = each(
+    (Comparison.equal(five), Comparison.not_equal(five)),
+    (Comparison.one_of([five]), Comparison.none_of([five])),
+    (Comparison.passes(even), Comparison.does_not_pass(even)),
+  )
+
+  expect Condition.field("age", negative).accepts(Map(), logic) == (logic is :two_valued)
+  expect Condition.negated(:field("age", positive)).accepts(Map(), logic) == (logic is :two_valued)
+}
+
+test "a missing value isn't in an empty list, even in SQL" {
+  expect Condition.field("age", :none_of([])).accepts(Map(), each(Logic.all))
+  expect Condition.negated(:field("age", :one_of([]))).accepts(Map(), each(Logic.all))
+}
+
 test "in SQL, a part that's known can settle a group with an unknown part" {
   unknown = Condition.field("age", :equal(Value.whole(18)))
   expect Condition.any_of([unknown, :field("age", :missing)]).accepts(Map(), :sql)

@@ -6,7 +6,8 @@ import ./missing { seems_to_accept_missing, spelled_out }
 import ./predicate { Predicate }
 import ./simplify { Simplified, has_all }
 
-// The result has no negation, so it accepts the same cases in either logic.
+// The result spells out what it does with missing values, so it accepts the same cases in either
+// logic.
 pub fn rebuilt(tree: Simplified, required: Set<Text>) -> Condition {
   claim terminates
   claim every case: Case, logic: Logic {
@@ -25,7 +26,7 @@ fn about(field: Str, predicate: Predicate) -> Condition {
   claim every case: Case, logic: Logic {
     result.accepts(case, logic) == match case.get(field) {
       some(entry) => predicate.holds(entry)
-      none => seems_to_accept_missing(predicate, :strict)
+      none => seems_to_accept_missing(predicate, logic)
     }
   }
 

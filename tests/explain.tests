@@ -27,6 +27,12 @@ test "the text shows where the two logics differ" {
     == :sentence("Age is missing or is less than 18.")
 }
 
+test "'is not' never leaves a missing value to be guessed" {
+  not_30 = Condition.field("age", :not_equal(Value.whole(30)))
+  expect explain(not_30, phrases(), :sql) == :sentence("Age is present and is not 30.")
+  expect explain(not_30, phrases(), :two_valued) == :sentence("Age is missing or is not 30.")
+}
+
 test "a condition is an outline if it has to be" {
   rule = Condition.any_of([:all_of([adult, french]), :all_of([retired, :negated(french)])])
   expect "{explain(rule, phrases(), :sql)}" == """
