@@ -1,5 +1,6 @@
 // Uses the package as an application would.
 
+import time
 import plainwords {
   Condition, ConditionError, Field, Line, PhraseTable, Unit, Value, explain, outline,
 }
@@ -59,4 +60,30 @@ test "a field that the table lacks is refused" {
     field: "agee",
     reason: :unknown_field,
   }
+}
+
+test "a refusal says what's wrong, and where" {
+  message = "{explain(:field("country", :at_most(:text("M"))), phrases(), :sql)}" catch e { "{e}" }
+  expect message == "country has a bound, but isn't a number or a date"
+
+  _ = PhraseTable([Field { name: "age", subject: "", kind: :date }]) catch e {
+    expect "{e}" == `in the phrases for age, "" is blank`
+    return
+  }
+
+  panic("the table was accepted")
+}
+
+fn day(text: Str) -> Value { :date(time.Date.parse(text) else panic("that's a date")) }
+
+test "bounds on a date merge in calendar order" {
+  dates = PhraseTable([Field { name: "due", subject: "due date", kind: :date }])
+  rule = Condition.all_of([
+    :field("due", :less_than(day("9999-01-01"))),
+    :field("due", :at_least(day("2026-12-31"))),
+    :field("due", :at_least(day("2027-01-01"))),
+  ])
+
+  expect explain(rule, dates, :sql)
+    == :sentence("Due date is between 2027-01-01 (included) and 9999-01-01 (excluded).")
 }

@@ -1,4 +1,7 @@
-import plainwords { CheckPhrases, Field, Logic, PhraseTable, Unit, explain, outline }
+import plainwords {
+  Case, CheckPhrases, Condition, Field, Logic, PhraseTable, Unit, explain, outline,
+}
+import sim
 import ../logic/samples { draw_case, draw_condition, fields }
 import ./reader { read_back }
 
@@ -16,25 +19,43 @@ const checks: List<CheckPhrases> = [
 
 const required = Set<Text>.of(["height"])
 
-test "the text, read as English, accepts the same cases" (
-  logic: Logic,
-  depth: Depth,
-  field_count: FieldCount,
-) {
-  phrase_table = PhraseTable(fields.map(name => Field {
+fn numbers_table() -> PhraseTable {
+  PhraseTable(fields.map(name => Field {
     name,
     subject: name,
     kind: :number(Unit {}),
     can_be_missing: not required.has(name),
     checks,
   }))
+}
 
-  condition = draw_condition(depth, field_count)
-  cases = List.filled_by(40, _ => draw_case(required))
-  for explanation in [
-    explain(condition, phrase_table, logic),
-    outline(condition, phrase_table, logic),
-  ] {
+test "the text, read as English, accepts the same cases" (
+  logic: Logic,
+  depth: Depth,
+  field_count: FieldCount,
+) {
+  phrase_table = numbers_table()
+  cases = List.filled_by(30, _ => draw_case(required))
+  for _ in 0..25 {
+    expect_same_cases(draw_condition(depth, field_count), phrase_table, logic, cases)
+  }
+}
+
+// Sentences with a marked group are rare among drawn trees, so this draws only that shape.
+test "a group inside another is read as it was meant" (logic: Logic) {
+  phrase_table = numbers_table()
+  cases = List.filled_by(30, _ => draw_case(required))
+  for _ in 0..25 {
+    inner = List.filled_by(2 + Sim.below(3), _ => draw_condition(depth: 0, field_count: 3))
+    other = draw_condition(depth: 0, field_count: 3)
+    expect_same_cases(:all_of([:any_of(inner), other]), phrase_table, logic, cases)
+    expect_same_cases(:any_of([:all_of(inner), other]), phrase_table, logic, cases)
+  }
+}
+
+fn expect_same_cases(condition: Condition, phrase_table: PhraseTable, logic: Logic, cases: [Case]) {
+  explanations = [explain(condition, phrase_table, logic), outline(condition, phrase_table, logic)]
+  for explanation in explanations {
     for is_lenient in [false, true] {
       understood = read_back("{explanation}", is_lenient)
       for case in cases {
