@@ -13,8 +13,11 @@ pub fn sentence_of(draft: Draft) -> Text? { capitalized(try run_together(draft))
 
 // The words of the sentence, without its capital or its full stop.
 pub fn run_together(draft: Draft) -> Text? {
+  claim terminates
+
   match draft {
     :phrase(words, _) => words
+    // allow(deep-input): it's no deeper than the tree that the caller built.
     :about(subject, inner) => "{subject} {try run_together(inner)}"
     :group(:all_of, []) => "every case matches"
     :group(:any_of, []) => "no case matches"
