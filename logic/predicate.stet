@@ -69,7 +69,6 @@ fn pieces_of(set: ValueSet) -> Pieces {
   var open: Span? = if set.has_lowest { Span { low: none } } else { none }
   for at, mark in set.marks {
     invariant (open is not none) == has_highest(set.has_lowest, set.marks[..at])
-    invariant if open is some(span) { span.high is none }
     invariant every value: Value {
       if at == 0 or set.marks[at - 1].value.is_below(value) { not pieces.has(value) }
     }

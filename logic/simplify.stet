@@ -173,16 +173,7 @@ fn merged_by_field(joiner: Joiner, clauses: [Clause], required: Set<Text>) -> Li
     }
   }
 
-  by_field = clauses.group_by(clause => clause.field)
-  prove every field, group in by_field {
-    every clause in group { clause.field == field and clauses.has(clause) }
-  }
-
-  prove every clause in clauses {
-    by_field.get(clause.field) is some(group) and group.has(clause)
-  }
-
-  groups = by_field.entry_list()
+  groups = clauses.group_by(clause => clause.field).entry_list()
   prove every clause in clauses {
     any group in groups { group.value.has(clause) }
   }

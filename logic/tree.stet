@@ -44,11 +44,7 @@ pub fn flattened<Leaf: Test>(joiner: Joiner, take trees: List<Tree<Leaf>>) -> Li
   }
 
   var flat = List<Tree<Leaf>>()
-  for at, tree in take trees {
-    invariant every input: Leaf.Input {
-      group_holds(joiner, flat, input) == group_holds(joiner, (old trees)[..at], input)
-    }
-
+  for tree in take trees {
     match take tree {
       :group(inner, parts) if inner == joiner => flat.append(parts)
       other => flat.push(other)

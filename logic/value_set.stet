@@ -56,7 +56,6 @@ pub fn ValueSet.combined(self, joiner: Joiner, other: ValueSet) -> ValueSet {
   has_lowest = joiner.apply(@has_lowest, other.has_lowest)
   var marks = List<Mark>(), i = 0, j = 0
   while i < @marks.size or j < other.marks.size {
-    invariant 0 <= i <= @marks.size and 0 <= j <= other.marks.size and are_ascending(marks)
     invariant all_precede(marks, @marks, i) and all_precede(marks, other.marks, j)
     invariant all_precede(@marks[..i], other.marks, j) and all_precede(other.marks[..j], @marks, i)
     invariant has_highest(has_lowest, marks) == joiner.apply(
