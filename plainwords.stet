@@ -13,7 +13,7 @@ import ./words/draft { drafted }
 import ./words/outline as outlines { indented, outline_of }
 import ./words/phrases
 import ./words/sentence { sentence_of }
-import ./words/vetting
+import ./words/vetting { is_describable }
 
 pub type Condition = conditions.Condition
 pub type Comparison = conditions.Comparison
@@ -54,6 +54,8 @@ Explanation is Shown {
 // the application treats a missing value.
 pub fn explain(condition: Condition, phrase_table: PhraseTable, logic: Logic) -> Explanation
     fails ConditionError {
+  claim succeeds == is_describable(condition, phrase_table)
+
   words = drafted(condition, phrase_table, logic)
   if sentence_of(words) is some(text) { :sentence(text) } else { :outline(outline_of(words)) }
 }
@@ -61,6 +63,8 @@ pub fn explain(condition: Condition, phrase_table: PhraseTable, logic: Logic) ->
 // Returns an outline even where a sentence would do, which suits a long condition.
 pub fn outline(condition: Condition, phrase_table: PhraseTable, logic: Logic) -> Explanation
     fails ConditionError {
+  claim succeeds == is_describable(condition, phrase_table)
+
   :outline(outline_of(drafted(condition, phrase_table, logic)))
 }
 

@@ -7,7 +7,7 @@ import ../logic/predicate { Predicate }
 import ../logic/simplify { Simplified, simplified }
 import ./form { Form, form_of }
 import ./phrases { Field, PhraseTable }
-import ./vetting { ConditionError, vet }
+import ./vetting { ConditionError, is_describable, vet }
 import ./wording { worded }
 
 // Each phrase is somewhere under one `about`, which has its subject. Only a whole draft can be an
@@ -16,6 +16,8 @@ pub type Draft = phrase(Text, Form) | about(Text, Draft) | group(Joiner, List<Dr
 
 pub fn drafted(condition: Condition, phrase_table: PhraseTable, logic: Logic) -> Draft
     fails ConditionError {
+  claim succeeds == is_describable(condition, phrase_table)
+
   vet(condition, phrase_table)
   draft_of(simplified(condition, logic, phrase_table.required_fields()), phrase_table)
 }

@@ -3,7 +3,7 @@
 
 import ../logic/condition { Check, Comparison, Condition }
 import ../logic/value { Value }
-import ./phrases { Field, PhraseTable, value_slot }
+import ./phrases { Field, Kind, PhraseTable, value_slot }
 
 pub data ConditionError { field: Text, reason: ConditionFault }
 
@@ -28,7 +28,51 @@ ConditionError is Shown {
   }
 }
 
+// Whether the table has words for every comparison in the condition.
+pub spec fn is_describable(condition: Condition, phrase_table: PhraseTable) -> Bool {
+  match condition {
+    :all_of(parts) | :any_of(parts) => parts.all(part => is_describable(part, phrase_table))
+    :negated(inner) => is_describable(inner, phrase_table)
+    :field(name, comparison) =>
+      phrase_table.field(name) is some(field) and has_words_for(field, comparison)
+  }
+}
+
+spec fn has_words_for(field: Field, comparison: Comparison) -> Bool {
+  is_ordered = field.kind is :number(_) | :date
+  match comparison {
+    :missing | :present => true
+    :equal(value) | :not_equal(value) => can_hold(field.kind, value)
+    :one_of(values) | :none_of(values) => values.all(value => can_hold(field.kind, value))
+    :less_than(value) | :at_most(value) | :more_than(value) | :at_least(value) =>
+      is_ordered and can_hold(field.kind, value)
+    :between(low, high) =>
+      is_ordered and can_hold(field.kind, low.value) and can_hold(field.kind, high.value)
+    :passes(check) | :does_not_pass(check) => has_words_for_check(field, check)
+  }
+}
+
+spec fn can_hold(kind: Kind, value: Value) -> Bool {
+  match value {
+    :number(_) => kind is :number(_)
+    :date(_) => kind is :date
+    :text(text) => kind is :text or (kind is :choice(labels) and labels.has(text))
+  }
+}
+
+spec fn has_words_for_check(field: Field, check: Check) -> Bool {
+  phrases = field.check(check.name) else return false
+  takes_operand = phrases.passes.contains(value_slot)
+  match (check.operand, field.kind) {
+    (none, _) => not takes_operand
+    (some(:text(code)), :choice(labels)) => takes_operand and labels.has(code)
+    else => takes_operand
+  }
+}
+
 pub fn vet(condition: Condition, phrase_table: PhraseTable) fails ConditionError {
+  claim succeeds == is_describable(condition, phrase_table)
+
   match condition {
     :all_of(parts) | :any_of(parts) => for part in parts { vet(part, phrase_table) }
     :negated(inner) => vet(inner, phrase_table)
@@ -43,6 +87,8 @@ pub fn vet(condition: Condition, phrase_table: PhraseTable) fails ConditionError
 }
 
 fn comparison_fault(field: Field, comparison: Comparison) -> ConditionFault? {
+  claim (result is none) == has_words_for(field, comparison)
+
   match comparison {
     :missing | :present => none
     :equal(value) | :not_equal(value) => value_fault(field, value)
