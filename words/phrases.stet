@@ -82,12 +82,27 @@ TableError is Shown {
 
 // Only `new` makes one, so each table has passed its checks.
 pub type PhraseTable { fields: Map<Text, Field> }
+  claim every name, field in @fields { field.name == name and field.is_legible() }
+  claim have_distinct_subjects(@fields)
 
 // `phrases` replaces built-in phrases for every field that doesn't have its own.
 pub fn PhraseTable.new(fields: [Field], phrases: Map<Phrase, Text> = Map()) -> PhraseTable
     fails TableError {
+  claim if succeeds {
+    every given in fields {
+      result.field(given.name) is some(kept) and kept.describes_as(given)
+    }
+  }
+
   var by_name = Map<Text, Field>(), subjects = Set<Text>()
-  for given in fields {
+  for at, given in fields {
+    invariant every name, kept in by_name { kept.name == name and kept.is_legible() }
+    invariant every _, kept in by_name { subjects.has(reading_key(kept.subject)) }
+    invariant have_distinct_subjects(by_name)
+    invariant every done in fields[..at] {
+      by_name.get(done.name) is some(kept) and kept.describes_as(done)
+    }
+
     var field = given
     for phrase, template in phrases { _ = field.phrases.get_or_insert(phrase, template) }
 
@@ -104,20 +119,45 @@ pub fn PhraseTable.new(fields: [Field], phrases: Map<Phrase, Text> = Map()) -> P
 pub fn PhraseTable.field(self, name: Str) -> read Field? { @fields.get(name) }
 
 pub fn PhraseTable.required_fields(self) -> Set<Text> {
+  claim every name: Text {
+    result.has(name) == (@field(name) is some(field) and not field.can_be_missing)
+  }
+
   Set.of(@fields.filter_map((name, field) => if field.can_be_missing { none } else { some(name) }))
 }
 
 // No two comparisons may read alike. Above all, that keeps an included bound from looking like an
 // excluded one.
 fn Field.vet_templates(self) {
+  claim if succeeds { @has_legible_phrases() and @has_legible_checks() }
+
   var templates = Set<Text>(), check_names = Set<Text>()
-  for phrase in Phrase.all {
+  for at, phrase in Phrase.all {
+    invariant every done: Phrase {
+      if Int(done) < at {
+        is_printable(@template(done))
+          and has_slots_of(@template(done), done.usual)
+          and templates.has(reading_key(@template(done)))
+      }
+    }
+
+    invariant every done: Phrase, other: Phrase {
+      if Int(done) < at and Int(other) < at and done != other {
+        reading_key(@template(done)) != reading_key(@template(other))
+      }
+    }
+
     template = @template(phrase)
     @reserve(template, edit templates)
     @vet_slots(template, like: phrase.usual)
   }
 
-  for check in @checks {
+  prove @has_legible_phrases()
+  for at, check in @checks {
+    invariant every done in @checks[..at] {
+      is_printable(done.passes) and is_printable(done.does_not_pass)
+    }
+
     if check_names.has(check.name) { @refuse(check.name, :repeated) }
     check_names.add(check.name)
 
@@ -130,36 +170,134 @@ fn Field.vet_templates(self) {
 }
 
 fn Field.vet_kind(self) {
+  claim if succeeds { @has_legible_kind() }
+
   match @kind {
     :number(unit) => {
       for words in [unit.before, unit.after, unit.after_one else ""] { @vet_printable(words) }
     }
     :choice(labels) => {
       var seen = Set<Text>()
-      for _, label in labels { @reserve(label, edit seen) }
+      for _, label in labels {
+        invariant every code, done in labels { _rest.has(code) or seen.has(reading_key(done)) }
+        invariant every code, done in labels {
+          every other_code, other in labels {
+            _rest.has(code)
+              or _rest.has(other_code)
+              or code == other_code
+              or reading_key(done) != reading_key(other)
+          }
+        }
+
+        @reserve(label, edit seen)
+      }
     }
     :date | :text => {}
   }
 }
 
-// Adds words to those in use. A reader wouldn't notice a difference of case or spacing.
+// Adds words to those in use.
 fn Field.reserve(self, words: Str, edit in_use: Set<Text>) {
+  claim if succeeds {
+    is_printable(words) and not (old in_use).has(reading_key(words))
+  }
+
+  claim if succeeds {
+    every used: Text {
+      in_use.has(used) == ((old in_use).has(used) or used == reading_key(words))
+    }
+  }
+
   @vet_printable(words)
-  key = unicode.name_key(unicode.words(words).join(" "))
+  key = reading_key(words)
   if key.is_empty() { @refuse(words, :blank) }
   if in_use.has(key) { @refuse(words, :repeated) }
   in_use.add(key)
 }
 
+// Words that read alike have the same key. A reader wouldn't notice a difference of case or
+// spacing.
+fn reading_key(words: Str) -> Text { unicode.name_key(unicode.words(words).join(" ")) }
+
 // A line break could pass for another line of an outline.
 fn Field.vet_printable(self, words: Str) {
+  claim succeeds == is_printable(words)
+
   if words.chars.any(char => char.is_unsafe_to_print()) { @refuse(words, :unprintable) }
 }
 
 fn Field.vet_slots(self, template: Str, like: Str) {
+  claim succeeds == has_slots_of(template, like)
+
   if slots.any(slot => template.count(slot) != like.count(slot)) { @refuse(template, :wrong_slots) }
 }
 
 fn Field.refuse(self, words: Str, reason: TableFault) {
   fail TableError { field: @name, words, reason }
+}
+
+spec fn have_distinct_subjects(fields: Map<Text, Field>) -> Bool {
+  every name, field in fields {
+    every other_name, other in fields {
+      name == other_name or reading_key(field.subject) != reading_key(other.subject)
+    }
+  }
+}
+
+// Whether the two are the same, apart from their replaced phrases.
+pub spec fn Field.describes_as(self, other: Field) -> Bool {
+  @subject == other.subject
+    and identical(@kind, other.kind)
+    and @can_be_missing == other.can_be_missing
+    and @checks == other.checks
+}
+
+// Whether each of the field's words stays on one line, and its phrases show their values and can be
+// told apart.
+pub spec fn Field.is_legible(self) -> Bool {
+  is_printable(@subject)
+    and @has_legible_phrases()
+    and @has_legible_checks()
+    and @has_legible_kind()
+}
+
+spec fn Field.has_legible_phrases(self) -> Bool {
+  every phrase: Phrase {
+    is_printable(@template(phrase))
+      and has_slots_of(@template(phrase), phrase.usual)
+      and every other: Phrase {
+        phrase == other or reading_key(@template(phrase)) != reading_key(@template(other))
+      }
+  }
+}
+
+spec fn Field.has_legible_checks(self) -> Bool {
+  every check in @checks {
+    is_printable(check.passes) and is_printable(check.does_not_pass)
+  }
+}
+
+spec fn Field.has_legible_kind(self) -> Bool {
+  match @kind {
+    :number(unit) => is_printable(unit.before)
+      and is_printable(unit.after)
+      and if unit.after_one is some(words) { is_printable(words) } else { true }
+    :choice(labels) => every code, label in labels {
+      every other_code, other in labels {
+        code == other_code or reading_key(label) != reading_key(other)
+      }
+    }
+    :date | :text => true
+  }
+}
+
+spec fn is_printable(words: Str) -> Bool {
+  every char in words.chars { not char.is_unsafe_to_print() }
+}
+
+spec fn has_slots_of(template: Str, model: Str) -> Bool {
+  template.count(value_slot) == model.count(value_slot)
+    and template.count(values_slot) == model.count(values_slot)
+    and template.count(low_slot) == model.count(low_slot)
+    and template.count(high_slot) == model.count(high_slot)
 }

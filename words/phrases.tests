@@ -89,3 +89,81 @@ test "words can't be blank, or break a line" {
     ..,
   }
 }
+
+fn even_with(passes: Str, does_not_pass: Str) -> Field {
+  Field { ..age, checks: [CheckPhrases { name: "even", passes, does_not_pass }] }
+}
+
+// Chooses among all the places where a field can have words of the application's own.
+fn each_field_with(words: Str) -> Field {
+  each(
+    Field { ..age, subject: words },
+    Field { ..age, kind: :number(Unit { before: words }) },
+    Field { ..age, kind: :number(Unit { after: words }) },
+    Field { ..age, kind: :number(Unit { after_one: Text(words) }) },
+    Field { ..age, kind: :choice(Map.of_pairs([("A", Text("first")), ("B", Text(words))])) },
+    even_with(words, "is odd"),
+    even_with("is even", words),
+    age_with(:missing, words),
+    age_with(:between_excluding_both, "<low> {words} <high>"),
+  )
+}
+
+test "a line break or a control character is refused wherever it is" {
+  unsafe = each("\n", "\r", "\t", "\u{1b}", "\u{85}", "\u{2028}", "\u{202e}")
+  expect PhraseTable([each_field_with("a{unsafe}b")]) fails TableError { reason: :unprintable, .. }
+}
+
+test "ordinary words are accepted in all of those places" {
+  expect PhraseTable([each_field_with(each("a b", "größe", "年齢"))]) succeeds
+}
+
+test "the table's own phrases are vetted as a field's are" {
+  (template, expected) = each(
+    ("is at least <value>", TableFault.repeated),
+    ("is over\n<value>", TableFault.unprintable),
+    ("is over", TableFault.wrong_slots),
+    ("", TableFault.blank),
+  )
+
+  _ = PhraseTable([age], Map.of_pairs([(Phrase.more_than, Text(template))])) catch e {
+    expect e == TableError { field: "age", words: template, reason: expected }
+    return
+  }
+
+  panic("the table was accepted")
+}
+
+test "a phrase is compared with the built-in ones for its own kind of field" {
+  field = age_with(:at_most, "is before <value>")
+  expect PhraseTable([field]) succeeds
+  expect PhraseTable([Field { ..field, kind: :date }]) fails TableError { reason: :repeated, .. }
+}
+
+test "no phrase may lose a placeholder, or gain one" {
+  phrase = each(Phrase.all)
+  slot = each("<value>", "<values>", "<low>", "<high>")
+  expect PhraseTable([age_with(phrase, "{phrase.usual} {slot}")]) fails TableError {
+    reason: :wrong_slots,
+    ..,
+  }
+
+  if phrase.usual.contains(slot) {
+    expect PhraseTable([age_with(phrase, phrase.usual.replace(slot, "it"))]) fails TableError {
+      reason: :wrong_slots,
+      ..,
+    }
+  }
+}
+
+test "a check's phrases can't read like each other, or like another check's" {
+  expect PhraseTable([even_with("is even", "Is  even")]) fails TableError { reason: :repeated, .. }
+
+  even = CheckPhrases { name: "even", passes: "is even", does_not_pass: "is odd" }
+  odd = CheckPhrases { name: "odd", passes: "is odd", does_not_pass: "is not odd" }
+  expect PhraseTable([Field { ..age, checks: [even, odd] }]) fails TableError {
+    words: "is odd",
+    reason: :repeated,
+    ..,
+  }
+}
