@@ -14,6 +14,11 @@ const grouping_words: List<Text> = [
 ]
 
 pub fn form_of(field: Field, comparison: Comparison) -> Form {
+  claim if has_unmarked_joiner(field, comparison) { result is :loose }
+  claim if result is not :loose {
+    (result is :list) == (comparison is :one_of(_) | :none_of(_))
+  }
+
   template = template_for(field, comparison)
   if could_group(field.subject) or has_loose_unit(field) { return :loose }
 
@@ -27,6 +32,22 @@ pub fn form_of(field: Field, comparison: Comparison) -> Form {
     }
     :between(_, _) => if could_group(without_range_joiner(template)) { :loose } else { :plain }
     else => if could_group(template) { :loose } else { :plain }
+  }
+}
+
+// Whether the line for this comparison has something that could group, and nothing to mark it.
+pub spec fn has_unmarked_joiner(field: Field, comparison: Comparison) -> Bool {
+  if could_group(field.subject) { return true }
+  if field.kind is :number(unit) {
+    if could_group(unit.before) or could_group(unit.after) { return true }
+    if unit.after_one is some(words) and could_group(words) { return true }
+  }
+
+  template = template_for(field, comparison)
+  match comparison {
+    :between(_, _) => could_group(without_range_joiner(template))
+    :one_of(_) | :none_of(_) => could_group(template) or not template.contains(" of <values>")
+    else => could_group(template)
   }
 }
 
