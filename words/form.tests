@@ -49,6 +49,16 @@ test "every word or mark that could group is found, wherever it is" {
   expect form_of(each_field_with(words), range) == :loose
 }
 
+test "a joiner is found even with a character that doesn't show" {
+  words = each("a\u{ad}nd", "o\u{200b}r", "o\u{200d}r", "red\u{200b}or")
+  expect form_of(each_field_with(words), range) == :loose
+}
+
+test "a joiner is found in its full-width form, or one that looks the same" {
+  words = each("\u{ff4f}\u{ff52}", "\u{ff0c}", "\u{ff06}", "\u{3001}", "\u{37e}")
+  expect form_of(each_field_with(words), range) == :loose
+}
+
 test "a word that only contains a joiner is plain" {
   expect form_of(each_field_with(each("order", "brand", "north", "orée")), range) == :plain
 }

@@ -216,8 +216,14 @@ fn Field.reserve(self, words: Str, edit in_use: Set<Text>) {
 }
 
 // Words that read alike have the same key. A reader wouldn't notice a difference of case or
-// spacing.
-fn reading_key(words: Str) -> Text { unicode.name_key(unicode.words(words).join(" ")) }
+// spacing, or one that doesn't show.
+fn reading_key(words: Str) -> Text { unicode.name_key(unicode.words(visible(words)).join(" ")) }
+
+// Leaves out the characters that don't show, such as a soft hyphen that came with pasted text.
+pub fn visible(words: Str) -> Text {
+  if words.bytes.is_ascii() { return words }
+  Text.from_chars(words.chars.filter(char => not unicode.is_default_ignorable(char)))
+}
 
 // A line break could pass for another line of an outline.
 fn Field.vet_printable(self, words: Str) {

@@ -33,6 +33,23 @@ test "case and spacing don't tell an included bound from an excluded one" {
   }
 }
 
+test "a character that doesn't show doesn't tell two things apart" {
+  hidden = each("\u{ad}", "\u{200b}", "\u{200d}", "\u{2060}", "\u{fe0f}", "\u{feff}")
+  labels = Map<Text, Text>.of_pairs([("CG", "Congo"), ("CD", "Congo{hidden}")])
+  fields = each<List<Field>>(
+    [age_with(:more_than, "is at le{hidden}ast <value>")],
+    [age_with(:more_than, "is at {hidden} least <value>")],
+    [age, Field { ..age, name: "years", subject: "{hidden}age" }],
+    [Field { ..age, kind: :choice(labels) }],
+  )
+
+  expect PhraseTable(fields) fails TableError { reason: :repeated, .. }
+}
+
+test "words that don't show are blank" {
+  expect PhraseTable([Field { ..age, subject: "\u{200b}" }]) fails TableError { reason: :blank, .. }
+}
+
 test "a phrase has to show each of its values once" {
   template = each("is from <low>", "is <low> to <value>", "is <low> to <high>, so <high>")
   expect PhraseTable([age_with(:between_including_both, template)]) fails TableError {
