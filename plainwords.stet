@@ -9,7 +9,7 @@ import ./logic/condition as conditions
 import ./logic/rebuild { rebuilt }
 import ./logic/simplify as simplifier { has_all, simplified }
 import ./logic/value
-import ./words/draft { drafted }
+import ./words/draft { Draft, drafted }
 import ./words/outline as outlines { indented, outline_of }
 import ./words/phrases
 import ./words/sentence { sentence_of }
@@ -55,6 +55,14 @@ Explanation is Shown {
 pub fn explain(condition: Condition, phrase_table: PhraseTable, logic: Logic) -> Explanation
     fails ConditionError {
   claim succeeds == is_describable(condition, phrase_table)
+  claim if succeeds {
+    any draft: Draft {
+      draft.describes(condition, phrase_table, logic) and match result {
+        :sentence(text) => sentence_of(draft) == text
+        :outline(lines) => sentence_of(draft) is none and lines == outline_of(draft)
+      }
+    }
+  }
 
   words = drafted(condition, phrase_table, logic)
   if sentence_of(words) is some(text) { :sentence(text) } else { :outline(outline_of(words)) }
@@ -64,6 +72,13 @@ pub fn explain(condition: Condition, phrase_table: PhraseTable, logic: Logic) ->
 pub fn outline(condition: Condition, phrase_table: PhraseTable, logic: Logic) -> Explanation
     fails ConditionError {
   claim succeeds == is_describable(condition, phrase_table)
+  claim if succeeds {
+    any draft: Draft {
+      draft.describes(condition, phrase_table, logic)
+        and result is :outline(lines)
+        and lines == outline_of(draft)
+    }
+  }
 
   :outline(outline_of(drafted(condition, phrase_table, logic)))
 }

@@ -1,10 +1,10 @@
 // A simplified condition whose comparisons are in words, but whose layout isn't chosen yet.
 
-import ../logic/condition { Condition, Logic }
+import ../logic/condition { Case, Condition, Entry, Logic }
 import ../logic/joiner { Joiner }
-import ../logic/missing { spelled_out }
+import ../logic/missing { seems_to_accept_missing, spelled_out }
 import ../logic/predicate { Predicate }
-import ../logic/simplify { Simplified, simplified }
+import ../logic/simplify { Clause, Simplified, simplified }
 import ./form { Form, form_of }
 import ./phrases { Field, PhraseTable }
 import ./vetting { ConditionError, is_describable, vet }
@@ -17,12 +17,15 @@ pub type Draft = phrase(Text, Form) | about(Text, Draft) | group(Joiner, List<Dr
 pub fn drafted(condition: Condition, phrase_table: PhraseTable, logic: Logic) -> Draft
     fails ConditionError {
   claim succeeds == is_describable(condition, phrase_table)
+  claim if succeeds { result.describes(condition, phrase_table, logic) }
 
   vet(condition, phrase_table)
   draft_of(simplified(condition, logic, phrase_table.required_fields()), phrase_table)
 }
 
 fn draft_of(tree: Simplified, phrase_table: PhraseTable) -> Draft {
+  claim result.states(tree, phrase_table)
+
   match tree {
     :group(joiner, parts) => :group(joiner, parts.map(part => draft_of(part, phrase_table)))
     :leaf(clause) => {
@@ -34,8 +37,76 @@ fn draft_of(tree: Simplified, phrase_table: PhraseTable) -> Draft {
 }
 
 fn phrases_of(predicate: Predicate, field: Field) -> Draft {
+  claim result.is_wording_of(predicate, field)
+
   match predicate {
     :group(joiner, parts) => :group(joiner, parts.map(part => phrases_of(part, field)))
     :leaf(comparison) => :phrase(worded(field, comparison), form_of(field, comparison))
+  }
+}
+
+// Whether the draft states something that accepts exactly the condition's cases.
+pub spec fn Draft.describes(
+  self,
+  condition: Condition,
+  phrase_table: PhraseTable,
+  logic: Logic,
+) -> Bool {
+  any tree: Simplified {
+    @states(tree, phrase_table) and every case: Case {
+      if has_required_fields(case, phrase_table) {
+        tree.holds(case) == condition.accepts(case, logic)
+      }
+    }
+  }
+}
+
+spec fn has_required_fields(case: Case, phrase_table: PhraseTable) -> Bool {
+  every name: Text {
+    if phrase_table.field(name) is some(field) { field.can_be_missing or case.has(name) }
+  }
+}
+
+// Whether the draft has the tree's groups, and puts each clause into words under its own subject.
+spec fn Draft.states(self, tree: Simplified, phrase_table: PhraseTable) -> Bool {
+  match self {
+    :group(joiner, drafts) => tree is :group(own_joiner, parts)
+      and own_joiner == joiner
+      and drafts.size == parts.size
+      and every i in 0..drafts.size { drafts[i].states(parts[i], phrase_table) }
+    :about(subject, inner) => tree is :leaf(clause)
+      and phrase_table.field(clause.field) is some(field)
+      and subject == field.subject
+      and any said: Predicate {
+        inner.is_wording_of(said, field) and reads_as(said, clause, field)
+      }
+    :phrase(_, _) => false
+  }
+}
+
+// Whether every reader takes what's said to accept just what the clause does.
+spec fn reads_as(said: Predicate, clause: Clause, field: Field) -> Bool {
+  (every entry: Entry { said.holds(entry) == clause.predicate.holds(entry) })
+    and if field.can_be_missing {
+      every reader: Logic {
+        seems_to_accept_missing(said, reader) == clause.accepts_missing
+      }
+    } else {
+      true
+    }
+}
+
+spec fn Draft.is_wording_of(self, predicate: Predicate, field: Field) -> Bool {
+  match self {
+    :group(joiner, drafts) => predicate is :group(own_joiner, parts)
+      and own_joiner == joiner
+      and drafts.size == parts.size
+      and every i in 0..drafts.size { drafts[i].is_wording_of(parts[i], field) }
+    :phrase(words, form) => predicate is :leaf(comparison)
+      and worded(field, comparison) returns _
+      and form_of(field, comparison) returns _
+      and words == worded(field, comparison)
+      and form == form_of(field, comparison)
+    :about(_, _) => false
   }
 }
