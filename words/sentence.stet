@@ -9,11 +9,16 @@ import ./draft { Draft }
 import ./form { Form }
 import ./wording { series }
 
-pub fn sentence_of(draft: Draft) -> Text? { capitalized(try run_together(draft)) + "." }
+pub fn sentence_of(draft: Draft) -> Text? {
+  claim (result is not none) == fits_on_a_line(draft)
+
+  capitalized(try run_together(draft)) + "."
+}
 
 // The words of the sentence, without its capital or its full stop.
 pub fn run_together(draft: Draft) -> Text? {
   claim terminates
+  claim (result is not none) == fits_on_a_line(draft)
 
   match draft {
     :phrase(words, _) => words
@@ -26,6 +31,8 @@ pub fn run_together(draft: Draft) -> Text? {
 }
 
 fn has_loose_words(draft: Draft) -> Bool {
+  claim result == not is_free_of_loose_words(draft)
+
   match draft {
     :phrase(_, form) => form is :loose
     :about(_, inner) => has_loose_words(inner)
@@ -34,6 +41,10 @@ fn has_loose_words(draft: Draft) -> Bool {
 }
 
 fn unmarked(joiner: Joiner, parts: [Draft]) -> Text? {
+  claim (result is not none)
+    == (parts.count(part => part is :group(_, _)) <= 1
+      and parts.all(part => fits_under(joiner, part)))
+
   // Nothing would show where a subgroup ends if more followed it, so there's room for one, last.
   subgroups = parts.filter(part => part is :group(_, _))
   if subgroups.size > 1 { return none }
@@ -52,6 +63,11 @@ fn unmarked(joiner: Joiner, parts: [Draft]) -> Text? {
 }
 
 fn as_part_of(outer: Joiner, draft: Draft) -> Text? {
+  claim (result is not none) == fits_under(outer, draft)
+  claim if draft is :group(joiner, _) and joiner != outer and result is some(text) {
+    begins_with_marker(text, joiner)
+  }
+
   match draft {
     :phrase(words, _) => words
     :about(subject, inner) => "{subject} {try as_part_of(outer, inner)}"
@@ -66,6 +82,9 @@ fn as_part_of(outer: Joiner, draft: Draft) -> Text? {
 // A reader takes the first "or" after "either" to begin the last alternative. So each part is one
 // comparison, and only the last may list values. "Both" can't introduce more than two.
 fn marked(joiner: Joiner, parts: [Draft]) -> Text? {
+  claim (result is not none) == can_be_marked(joiner, parts)
+  claim if result is some(text) { begins_with_marker(text, joiner) }
+
   if joiner is :all_of and parts.size > 2 { return none }
 
   var items = List<Text>()
@@ -85,6 +104,10 @@ fn marked(joiner: Joiner, parts: [Draft]) -> Text? {
 
 // Returns none unless the draft is a single comparison.
 fn single_form(draft: Draft) -> Form? {
+  claim (result is not none) == is_single(draft)
+  claim if result is some(form) { (form is :list) == is_list(draft) }
+  claim if result is not none { fits_on_a_line(draft) }
+
   match draft {
     :phrase(_, form) => form
     :about(_, inner) => single_form(inner)
@@ -98,4 +121,53 @@ pub fn capitalized(text: Str) -> Text {
   first = first_word.chars.first() else return text
   if first_word.chars.any(char => unicode.is_upper(char)) { return text }
   "{unicode.title_char(first)}{text[first.utf8_size()..]}"
+}
+
+// The rule for a sentence, as README.md gives it.
+pub spec fn fits_on_a_line(draft: Draft) -> Bool {
+  match draft {
+    :phrase(_, _) => true
+    :about(_, inner) => fits_on_a_line(inner)
+    :group(joiner, _) => is_free_of_loose_words(draft) and fits_under(joiner, draft)
+  }
+}
+
+spec fn is_free_of_loose_words(draft: Draft) -> Bool {
+  match draft {
+    :phrase(_, form) => form is :plain | :list
+    :about(_, inner) => is_free_of_loose_words(inner)
+    :group(_, parts) => parts.all(part => is_free_of_loose_words(part))
+  }
+}
+
+// Whether each group has the line's own joiner, or can be marked where it begins and ends.
+spec fn fits_under(top: Joiner, draft: Draft) -> Bool {
+  match draft {
+    :phrase(_, _) => true
+    :about(_, inner) => fits_under(top, inner)
+    :group(joiner, parts) if joiner != top => can_be_marked(joiner, parts)
+    :group(_, parts) =>
+      parts.count(part => part is :group(_, _)) <= 1 and parts.all(part => fits_under(top, part))
+  }
+}
+
+spec fn can_be_marked(joiner: Joiner, parts: [Draft]) -> Bool {
+  (joiner is :any_of or parts.size <= 2) and every i, part in parts {
+    is_single(part) and (i == parts.size - 1 or not is_list(part))
+  }
+}
+
+spec fn is_single(draft: Draft) -> Bool {
+  draft is :phrase(_, _) or (draft is :about(_, inner) and is_single(inner))
+}
+
+spec fn is_list(draft: Draft) -> Bool {
+  draft is :phrase(_, :list) or (draft is :about(_, inner) and is_list(inner))
+}
+
+spec fn begins_with_marker(text: Str, joiner: Joiner) -> Bool {
+  match joiner {
+    :all_of => text.starts_with("both ") or text.starts_with("is both ")
+    :any_of => text.starts_with("either ") or text.starts_with("is either ")
+  }
 }
