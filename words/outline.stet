@@ -8,6 +8,8 @@ import ./sentence { capitalized, run_together }
 pub data Line { depth: Size, text: Text }
 
 pub fn outline_of(draft: Draft) -> List<Line> {
+  claim is_nested_under(result, 0)
+
   var lines = List<Line>()
   add_lines(edit lines, draft, depth: 0)
   lines[0].text = capitalized(lines[0].text)
@@ -15,6 +17,9 @@ pub fn outline_of(draft: Draft) -> List<Line> {
 }
 
 fn add_lines(edit lines: List<Line>, draft: Draft, depth: Size) {
+  claim lines.size > (old lines).size and lines[..(old lines).size] == old lines
+  claim is_nested_under(lines[(old lines).size..], depth)
+
   // Only what's said about a single subject shares a line.
   is_compound = draft is :group(_, [_, ..])
   if not is_compound and run_together(draft) is some(text) {
@@ -28,7 +33,19 @@ fn add_lines(edit lines: List<Line>, draft: Draft, depth: Size) {
   }
 
   lines.push(Line { depth, text })
-  for part in parts { add_lines(edit lines, part, depth + 1) }
+  for part in parts {
+    invariant lines.size > (old lines).size and lines[..(old lines).size] == old lines
+    invariant is_nested_under(lines[(old lines).size..], depth)
+
+    add_lines(edit lines, part, depth + 1)
+  }
+}
+
+// Whether the first line has this depth, and the rest are under it with no level skipped.
+spec fn is_nested_under(lines: [Line], depth: Int) -> Bool {
+  lines.size > 0
+    and lines[0].depth == depth
+    and every i in 1..lines.size { depth < lines[i].depth <= lines[i - 1].depth + 1 }
 }
 
 table heading(joiner: Joiner) -> Str {

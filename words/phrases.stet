@@ -297,6 +297,8 @@ spec fn Field.has_legible_kind(self) -> Bool {
   }
 }
 
+pub spec fn read_alike(words: Str, other: Str) -> Bool { reading_key(words) == reading_key(other) }
+
 spec fn is_printable(words: Str) -> Bool {
   every char in words.chars { not char.is_unsafe_to_print() }
 }

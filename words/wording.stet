@@ -3,7 +3,9 @@
 import unicode
 import ../logic/condition { Comparison }
 import ../logic/value { Number, Value }
-import ./phrases { Field, Phrase, Unit, high_slot, low_slot, value_slot, values_slot }
+import ./phrases {
+  Field, Phrase, PhraseTable, Unit, high_slot, low_slot, read_alike, value_slot, values_slot,
+}
 
 // The comparison has to have passed `vet`.
 pub fn worded(field: Field, comparison: Comparison) -> Text {
@@ -60,6 +62,33 @@ table range_phrase(includes_low: Bool, includes_high: Bool) -> Phrase {
   true  | false => :between_including_low
   false | true  => :between_including_high
   false | false => :between_excluding_both
+}
+
+// Whatever phrases a table has, two bounds get phrases that read alike only if they have the same
+// ends and include the same ones.
+pub proof fn bounds_can_be_told_apart(
+  phrase_table: PhraseTable,
+  name: Text,
+  a: Comparison,
+  b: Comparison,
+) {
+  claim if phrase_table.field(name) is some(field)
+      and included_ends(a) is some(ends_of_a)
+      and included_ends(b) is some(ends_of_b) {
+    read_alike(template_for(field, a), template_for(field, b)) == (ends_of_a == ends_of_b)
+  }
+}
+
+// Whether a bound includes its low end, and its high end. An end that it lacks is none.
+spec fn included_ends(comparison: Comparison) -> (Bool?, Bool?)? {
+  match comparison {
+    :less_than(_) => (none, false)
+    :at_most(_) => (none, true)
+    :more_than(_) => (false, none)
+    :at_least(_) => (true, none)
+    :between(low, high) => (low.is_included, high.is_included)
+    else => none
+  }
 }
 
 // Writes "a or b", or "a, b, or c".
