@@ -3,6 +3,7 @@ import plainwords {
 }
 import sim
 import ../logic/samples { draw_case, draw_condition, fields }
+import ./glossary { topic_of }
 import ./reader { read_back }
 
 type Depth = Int where 1 <= it <= 4
@@ -19,22 +20,20 @@ const checks: List<CheckPhrases> = [
 
 const required = Set<Text>.of(["height"])
 
-fn numbers_table() -> PhraseTable {
-  PhraseTable(fields.map(name => Field {
-    name,
-    subject: name,
-    kind: :number(Unit {}),
-    can_be_missing: not required.has(name),
-    checks,
-  }))
-}
+const number_fields: List<Field> = fields.map(name => Field {
+  name,
+  subject: name,
+  kind: :number(Unit {}),
+  can_be_missing: not required.has(name),
+  checks,
+})
 
 test "the text, read as English, accepts the same cases" (
   logic: Logic,
   depth: Depth,
   field_count: FieldCount,
 ) {
-  phrase_table = numbers_table()
+  phrase_table = PhraseTable(number_fields)
   cases = List.filled_by(30, _ => draw_case(required))
   for _ in 0..25 {
     expect_same_cases(draw_condition(depth, field_count), phrase_table, logic, cases)
@@ -43,7 +42,7 @@ test "the text, read as English, accepts the same cases" (
 
 // Sentences with a marked group are rare among drawn trees, so this draws only that shape.
 test "a group inside another is read as it was meant" (logic: Logic) {
-  phrase_table = numbers_table()
+  phrase_table = PhraseTable(number_fields)
   cases = List.filled_by(30, _ => draw_case(required))
   for _ in 0..25 {
     inner = List.filled_by(2 + Sim.below(3), _ => draw_condition(depth: 0, field_count: 3))
@@ -54,10 +53,11 @@ test "a group inside another is read as it was meant" (logic: Logic) {
 }
 
 fn expect_same_cases(condition: Condition, phrase_table: PhraseTable, logic: Logic, cases: [Case]) {
+  topics = number_fields.map(field => topic_of(field))
   explanations = [explain(condition, phrase_table, logic), outline(condition, phrase_table, logic)]
   for explanation in explanations {
     for is_lenient in [false, true] {
-      understood = read_back("{explanation}", is_lenient)
+      understood = read_back("{explanation}", topics, is_lenient)
       for case in cases {
         expect understood.accepts(case, :two_valued) == condition.accepts(case, logic)
       }

@@ -1,62 +1,67 @@
-// Reads an explanation back into a condition, knowing only its English. It fails the test wherever
-// the grouping would have to be guessed. It shares no code with the package's wording.
+// Reads an explanation back into a condition, knowing only its English and a glossary. It fails the
+// test wherever the grouping would have to be guessed. It shares no code with the package's
+// wording.
 
 import plainwords { Bound, Check, Comparison, Condition, Value }
+import ./glossary { Meaning, Topic, Wording }
 
-// A lenient reader takes "is not 5" to be true of a missing value.
-type Reader { words: List<Text>, at: Int = 0, subject: Text = "", is_lenient: Bool }
+type Reader {
+  topics: [Topic],
+  is_lenient: Bool,  // A lenient reader takes "is not 5" to be true of a missing value.
+  rest: Str = "",
+  subject: Int? = none,  // The position of the topic that was named last.
+}
 
-const subjects: List<Text> = ["age", "height", "score"]
+// The values that stood in a phrase's placeholders.
+data Filling { values: List<Value> = [], low: Value? = none, high: Value? = none }
 
 // The result is meant for two-valued logic.
-pub fn read_back(text: Str, is_lenient: Bool) -> Condition {
-  lines = text.lower_ascii().lines().map(line => Text(line))
-  if lines.size == 1 { return read_line(lines[0].trim_suffix("."), "", is_lenient) }
+pub fn read_back(text: Str, topics: [Topic], is_lenient: Bool) -> Condition {
+  uncapitalized = "{text[..1].lower_ascii()}{text[1..]}"
+  lines = uncapitalized.lines()
+  reader = Reader { topics, is_lenient }
+  if lines.size == 1 {
+    return read_line(Reader { ..reader, rest: lines[0].trim_suffix(".") })
+  }
 
   var at = 0
-  condition = read_outline(lines, edit at, indent: "", subject: "", is_lenient)
+  condition = read_outline(lines, edit at, indent: "", reader)
   expect at == lines.size
   condition
 }
 
-fn read_outline(
-  lines: [Text],
-  edit at: Int,
-  indent: Str,
-  subject: Str,
-  is_lenient: Bool,
-) -> Condition {
-  line = lines[at].trim_start().trim_prefix("- ")
+fn read_outline(lines: [Str], edit at: Int, indent: Str, outer: Reader) -> Condition {
+  var reader = Reader { ..outer, rest: lines[at].trim_start().trim_prefix("- ") }
   at += 1
-  if not line.ends_with(":") { return read_line(line, subject, is_lenient) }
-
-  (own_subject, heading) = if line.strip_prefix("for ") is some(rest) {
-    rest.cut_text(", ")
-  } else {
-    (subject, some(line))
-  }
+  if not reader.rest.ends_with(":") { return read_line(reader) }
+  if reader.eat("for ") { expect reader.eat_subject(then: ", ") }
 
   var parts = List<Condition>()
   while at < lines.size and lines[at].starts_with("{indent}- ") {
-    parts.push(read_outline(lines, edit at, "{indent}  ", own_subject, is_lenient))
+    parts.push(read_outline(lines, edit at, "{indent}  ", reader))
   }
 
   expect parts.size >= 2
-  if heading == "all of these are true:" { return :all_of(parts) }
-  expect heading == "at least one of these is true:"
+  if reader.rest == "all of these are true:" { return :all_of(parts) }
+  expect reader.rest == "at least one of these is true:"
   :any_of(parts)
 }
 
-fn read_line(line: Str, subject: Str, is_lenient: Bool) -> Condition {
-  if line == "every case matches" { return :all_of([]) }
-  if line == "no case matches" { return :any_of([]) }
+fn read_line(start: Reader) -> Condition {
+  if start.rest == "every case matches" { return :all_of([]) }
+  if start.rest == "no case matches" { return :any_of([]) }
 
-  words = line.replace(",", " ,").words().map(word => Text(word))
-  var reader = Reader { words, subject, is_lenient }
+  var reader = start
   var parts: List<Condition> = [reader.item()], joiners = Set<Text>()
-  while reader.at < reader.words.size {
-    has_comma = reader.eat(",")
-    if reader.peek(0) is "and" | "or" { joiners.add(reader.next()) } else { expect has_comma }
+  while not reader.rest.is_empty() {
+    if reader.eat_joiner("and") {
+      joiners.add("and")
+    } else if reader.eat_joiner("or") {
+      joiners.add("or")
+    } else {
+      expect reader.eat(", ")
+    }
+
     parts.push(reader.item())
   }
 
@@ -66,105 +71,91 @@ fn read_line(line: Str, subject: Str, is_lenient: Bool) -> Condition {
 }
 
 fn Reader.item(edit self) -> Condition {
-  @read_subject()
-  if @peek(0) == "is" and @peek(1) is "either" | "both" {
-    @at += 1
-    return @marked(verb: "is")
+  _ = @eat_subject()
+  for verb in ["is ", ""] {
+    if @eat("{verb}either ") { return @marked("or", verb) }
+    if @eat("{verb}both ") { return @marked("and", verb) }
   }
 
-  if @peek(0) is "either" | "both" { @marked(verb: "") } else { @comparison(@next()) }
+  @comparison(verb: "")
 }
 
 // A marked group ends with the part that follows its first joiner.
-fn Reader.marked(edit self, verb: Str) -> Condition {
-  joiner = if @next() == "either" { "or" } else { "and" }
-  has_own_subjects = subjects.has(@peek(0))
+fn Reader.marked(edit self, joiner: Str, verb: Str) -> Condition {
+  has_own_subjects = @is_at_subject()
   var parts = List<Condition>(), is_last = false
   loop {
-    if has_own_subjects {
-      expect subjects.has(@peek(0))
-      @read_subject()
-    }
+    if has_own_subjects { expect @eat_subject() }
 
-    start = @at
-    parts.push(@comparison(if verb.is_empty() { @next() } else { Text(verb) }))
+    start = @rest
+    parts.push(@comparison(verb))
     if is_last { break }
 
     // The "or" of a list could be taken for the group's.
-    expect not @words[start..@at].has("or")
-    has_comma = @eat(",")
-    is_last = @eat(joiner)
-    expect has_comma or is_last
+    expect not start[..start.size - @rest.size].contains(" or ")
+    is_last = @eat_joiner(joiner)
+    expect is_last or @eat(", ")
   }
 
   // Whatever follows has to be something that couldn't continue the group.
-  if @at < @words.size {
+  if not @rest.is_empty() {
     expect not has_own_subjects
-    expect @peek(0) == ","
-    expect subjects.has(@peek(if @peek(2) is "either" | "both" { 3 } else { 2 }))
+
+    var ahead = copy self
+    expect ahead.eat(", and ") or ahead.eat(", or ")
+    _ = ahead.eat("either ") or ahead.eat("both ")
+    expect ahead.is_at_subject()
   }
 
   expect joiner == "or" or parts.size == 2
   if joiner == "or" { :any_of(parts) } else { :all_of(parts) }
 }
 
+// Reads the longest phrase that fits. `verb` is how it begins, if that has been read already.
 fn Reader.comparison(edit self, verb: Str) -> Condition {
-  lucky = Check { name: "lucky" }
-  if verb == "lies" and @eat("near") { return @about(:passes(@near())) }
-  if verb == "does" and @eat("not lie near") { return @denial(:passes(@near())) }
-  expect verb == "is"
+  var found = List<(Int, Wording, Filling)>()
+  for wording in @topic().wordings {
+    var ahead = copy self
+    filling = ahead.fill(wording.template.strip_prefix(verb) else continue) else continue
+    if ahead.is_between_items() { found.push((@rest.size - ahead.rest.size, wording, filling)) }
+  }
 
-  if @eat("missing") { return @about(:missing) }
-  if @eat("present") { return @about(:present) }
-  if @eat("lucky") { return @about(:passes(lucky)) }
-  if @eat("not lucky") { return @denial(:passes(lucky)) }
-  if @eat("not") { return @denial(:equal(@number())) }
-  if @eat("one of") { return @about(:one_of(@numbers())) }
-  if @eat("none of") { return @denial(:one_of(@numbers())) }
-  if @eat("less than") { return @about(:less_than(@number())) }
-  if @eat("at most") { return @about(:at_most(@number())) }
-  if @eat("more than") { return @about(:more_than(@number())) }
-  if @eat("at least") { return @about(:at_least(@number())) }
-  if @eat("between") { return @about(@range()) }
-  @about(:equal(@number()))
+  (size, wording, filling) =
+    found.max_by(each_found => each_found.0) else panic("no phrase fits {@rest}")
+  expect found.count(each_found => each_found.0 == size) == 1
+  @rest = @rest[size..]
+  @understand(wording.meaning, filling)
 }
 
-// Each end has to say whether it's included.
-fn Reader.range(edit self) -> Comparison {
-  (low, includes_low) = (@number(), @inclusion())
-  expect @eat("and")
-  (high, includes_high) = (@number(), @inclusion())
-  is_inclusive = includes_low is none and includes_high is none and @eat("inclusive")
-  expect is_inclusive or (includes_low is not none and includes_high is not none)
+fn Reader.understand(self, meaning: Meaning, filling: Filling) -> Condition {
+  values = filling.values
+  match meaning {
+    :passes(name) => @about(:passes(Check { name, operand: values.first() }))
+    :does_not_pass(name) => @denial(:passes(Check { name, operand: values.first() }))
+    :built_in(:missing) => @about(:missing)
+    :built_in(:present) => @about(:present)
+    :built_in(:equal | :one_of) => @about(:one_of(values))
+    :built_in(:not_equal | :none_of) => @denial(:one_of(values))
+    :built_in(:less_than) => @about(:less_than(values[0]))
+    :built_in(:at_most) => @about(:at_most(values[0]))
+    :built_in(:more_than) => @about(:more_than(values[0]))
+    :built_in(:at_least) => @about(:at_least(values[0]))
+    :built_in(:between_including_both) => @about(filling.range(true, true))
+    :built_in(:between_including_low) => @about(filling.range(true, false))
+    :built_in(:between_including_high) => @about(filling.range(false, true))
+    :built_in(:between_excluding_both) => @about(filling.range(false, false))
+  }
+}
+
+fn Filling.range(self, includes_low: Bool, includes_high: Bool) -> Comparison {
   :between(
-    Bound { value: low, is_included: is_inclusive or includes_low == true },
-    Bound { value: high, is_included: is_inclusive or includes_high == true },
+    Bound { value: @low else panic("the range has no low end"), is_included: includes_low },
+    Bound { value: @high else panic("the range has no high end"), is_included: includes_high },
   )
 }
 
-fn Reader.inclusion(edit self) -> Bool? {
-  if @eat("(included)") { true } else if @eat("(excluded)") { false } else { none }
-}
-
-fn Reader.numbers(edit self) -> List<Value> {
-  var values: List<Value> = [@number()]
-  while not @eat(", or") and not @eat("or") {
-    expect @eat(",")
-    values.push(@number())
-  }
-
-  values + [@number()]
-}
-
-fn Reader.near(edit self) -> Check { Check { name: "near", operand: @number() } }
-
-fn Reader.number(edit self) -> Value {
-  Value.whole(@next().to_int() else panic("expected a number"))
-}
-
 fn Reader.about(self, comparison: Comparison) -> Condition {
-  expect not @subject.is_empty()
-  :field(@subject, comparison)
+  :field(@topic().field.name, comparison)
 }
 
 fn Reader.denial(self, comparison: Comparison) -> Condition {
@@ -172,23 +163,63 @@ fn Reader.denial(self, comparison: Comparison) -> Condition {
   if @is_lenient { denied } else { :all_of([@about(:present), denied]) }
 }
 
-fn Reader.read_subject(edit self) {
-  if subjects.has(@peek(0)) { @subject = @next() }
+// Reads a template's words, and a value for each placeholder. Returns none if they aren't next.
+fn Reader.fill(edit self, template: Str) -> Filling? {
+  var filling = Filling {}, left = template
+  loop {
+    (words, from_slot) = left.cut('<')
+    if not @eat(words) { return none }
+
+    (slot, after) = (from_slot else return filling).cut('>')
+    match slot {
+      "low" => filling.low = try @value()
+      "high" => filling.high = try @value()
+      "values" => filling.values = try @values()
+      else => filling.values = [try @value()]
+    }
+
+    left = after else panic("a placeholder isn't closed")
+  }
 }
 
-fn Reader.peek(self, ahead: Int) -> Text { @words.get(@at + ahead) else "" }
-
-fn Reader.next(edit self) -> Text {
-  @at += 1
-  @words[@at - 1]
-}
-
-fn Reader.eat(edit self, phrase: Str) -> Bool {
-  wanted = phrase.words().list()
-  for ahead, word in wanted {
-    if @peek(ahead) != word { return false }
+fn Reader.values(edit self) -> List<Value>? {
+  var values: List<Value> = [try @value()]
+  while not @eat_joiner("or") {
+    if not @eat(", ") { return none }
+    values.push(try @value())
   }
 
-  @at += wanted.size
+  values + [try @value()]
+}
+
+fn Reader.value(edit self) -> Value? {
+  digits = @rest[..@rest.bytes.find_where(byte => not byte.is_digit()) else @rest.size]
+  @rest = @rest[digits.size..]
+  Value.whole(try digits.to_int())
+}
+
+fn Reader.topic(self) -> read Topic { @topics[@subject else panic("there's no subject yet")] }
+
+fn Reader.eat_subject(edit self, then: Str = " ") -> Bool {
+  at = @topics.find_where(topic => @rest.starts_with("{topic.field.subject}{then}"))
+    else return false
+  @subject = at
+  @rest = @rest[@topics[at].field.subject.size + then.size..]
+  true
+}
+
+fn Reader.is_at_subject(self) -> Bool {
+  @topics.any(topic => @rest.starts_with("{topic.field.subject} "))
+}
+
+fn Reader.is_between_items(self) -> Bool {
+  @rest.is_empty() or [", ", " and ", " or "].any(gap => @rest.starts_with(gap))
+}
+
+fn Reader.eat_joiner(edit self, joiner: Str) -> Bool { @eat(", {joiner} ") or @eat(" {joiner} ") }
+
+fn Reader.eat(edit self, words: Str) -> Bool {
+  if not @rest.starts_with(words) { return false }
+  @rest = @rest[words.size..]
   true
 }

@@ -1,0 +1,52 @@
+// What a person who reads an explanation knows: the application's words, and what the built-in
+// phrases mean in English. It shares no code with the package's wording.
+
+import plainwords { Field, Phrase }
+
+pub type Meaning = built_in(Phrase) | passes(Text) | does_not_pass(Text)
+
+pub data Wording { template: Text, meaning: Meaning }
+
+// A field, and all that might be said of it.
+pub data Topic { field: Field, wordings: List<Wording> }
+
+// `shared` has the phrases that the whole table replaces.
+pub fn topic_of(field: Field, shared: Map<Phrase, Text> = Map()) -> Topic {
+  built_in = Phrase.all.map(phrase => Wording {
+    template: field.phrases.get(phrase)
+      else shared.get(phrase)
+      else english(phrase, is_date: field.kind is :date),
+    meaning: :built_in(phrase),
+  })
+
+  passes =
+    field.checks.map(check => Wording { template: check.passes, meaning: :passes(check.name) })
+  does_not_pass = field.checks.map(check => Wording {
+    template: check.does_not_pass,
+    meaning: :does_not_pass(check.name),
+  })
+
+  Topic { field, wordings: built_in + passes + does_not_pass }
+}
+
+// Each end of a range has to say whether it's included.
+table english(phrase: Phrase, is_date: Bool) -> Str {
+  :missing                | _     => "is missing"
+  :present                | _     => "is present"
+  :equal                  | _     => "is <value>"
+  :not_equal              | _     => "is not <value>"
+  :one_of                 | _     => "is one of <values>"
+  :none_of                | _     => "is none of <values>"
+  :less_than              | false => "is less than <value>"
+  :less_than              | true  => "is before <value>"
+  :at_most                | false => "is at most <value>"
+  :at_most                | true  => "is <value> at the latest"
+  :more_than              | false => "is more than <value>"
+  :more_than              | true  => "is after <value>"
+  :at_least               | false => "is at least <value>"
+  :at_least               | true  => "is <value> at the earliest"
+  :between_including_both | _     => "is between <low> and <high> inclusive"
+  :between_including_low  | _     => "is between <low> (included) and <high> (excluded)"
+  :between_including_high | _     => "is between <low> (excluded) and <high> (included)"
+  :between_excluding_both | _     => "is between <low> (excluded) and <high> (excluded)"
+}
