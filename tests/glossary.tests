@@ -29,6 +29,22 @@ pub fn topic_of(field: Field, shared: Map<Phrase, Text> = Map()) -> Topic {
   Topic { field, wordings: built_in + passes + does_not_pass }
 }
 
+// Whether saying this of the field brings in a joiner that nothing marks.
+pub fn Topic.has_loose_words(self, wording: Wording) -> Bool {
+  template = wording.template
+  if template.contains("<values>") and not template.contains("of <values>") { return true }
+
+  var words = "{@field.subject} "
+  words.add(
+    if template.contains("between") { template.replace("and <high>", "") } else { template }
+  )
+  if @field.kind is :number(unit) {
+    words.add(" {unit.before} {unit.after} {unit.after_one else ""}")
+  }
+
+  words.contains(",") or words.words().any(word => word is "and" | "or" | "nor" | "but" | "&")
+}
+
 // Each end of a range has to say whether it's included.
 table english(phrase: Phrase, is_date: Bool) -> Str {
   :missing                | _     => "is missing"

@@ -4,12 +4,15 @@
 
 import plainwords { Bound, Check, Comparison, Condition, Value }
 import ./glossary { Meaning, Topic, Wording }
+import ./value_reader { read_operand, read_value }
 
 type Reader {
   topics: [Topic],
   is_lenient: Bool,  // A lenient reader takes "is not 5" to be true of a missing value.
   rest: Str = "",
   subject: Int? = none,  // The position of the topic that was named last.
+  comparison_count: Int = 0,
+  has_met_loose_words: Bool = false,
 }
 
 // The values that stood in a phrase's placeholders.
@@ -67,6 +70,9 @@ fn read_line(start: Reader) -> Condition {
 
   // This is the rule that "and" and "or" never mix at one level.
   expect joiners.size == if parts.size > 1 { 1 } else { 0 }
+
+  // A joiner in the application's own words would mix with the line's.
+  expect reader.comparison_count == 1 or not reader.has_met_loose_words
   if joiners.has("or") { :any_of(parts) } else { :all_of(parts) }
 }
 
@@ -77,7 +83,7 @@ fn Reader.item(edit self) -> Condition {
     if @eat("{verb}both ") { return @marked("and", verb) }
   }
 
-  @comparison(verb: "")
+  @comparison(verb: "").0
 }
 
 // A marked group ends with the part that follows its first joiner.
@@ -87,12 +93,12 @@ fn Reader.marked(edit self, joiner: Str, verb: Str) -> Condition {
   loop {
     if has_own_subjects { expect @eat_subject() }
 
-    start = @rest
-    parts.push(@comparison(verb))
+    (part, wording) = @comparison(verb)
+    parts.push(part)
     if is_last { break }
 
     // The "or" of a list could be taken for the group's.
-    expect not start[..start.size - @rest.size].contains(" or ")
+    expect not wording.template.contains("<values>")
     is_last = @eat_joiner(joiner)
     expect is_last or @eat(", ")
   }
@@ -112,11 +118,12 @@ fn Reader.marked(edit self, joiner: Str, verb: Str) -> Condition {
 }
 
 // Reads the longest phrase that fits. `verb` is how it begins, if that has been read already.
-fn Reader.comparison(edit self, verb: Str) -> Condition {
+fn Reader.comparison(edit self, verb: Str) -> (Condition, Wording) {
   var found = List<(Int, Wording, Filling)>()
   for wording in @topic().wordings {
+    template = wording.template.strip_prefix(verb) else continue
     var ahead = copy self
-    filling = ahead.fill(wording.template.strip_prefix(verb) else continue) else continue
+    filling = ahead.fill(template, is_check: wording.meaning is not :built_in(_)) else continue
     if ahead.is_between_items() { found.push((@rest.size - ahead.rest.size, wording, filling)) }
   }
 
@@ -124,7 +131,9 @@ fn Reader.comparison(edit self, verb: Str) -> Condition {
     found.max_by(each_found => each_found.0) else panic("no phrase fits {@rest}")
   expect found.count(each_found => each_found.0 == size) == 1
   @rest = @rest[size..]
-  @understand(wording.meaning, filling)
+  @comparison_count += 1
+  if @topic().has_loose_words(wording) { @has_met_loose_words = true }
+  (@understand(wording.meaning, filling), wording)
 }
 
 fn Reader.understand(self, meaning: Meaning, filling: Filling) -> Condition {
@@ -164,7 +173,7 @@ fn Reader.denial(self, comparison: Comparison) -> Condition {
 }
 
 // Reads a template's words, and a value for each placeholder. Returns none if they aren't next.
-fn Reader.fill(edit self, template: Str) -> Filling? {
+fn Reader.fill(edit self, template: Str, is_check: Bool) -> Filling? {
   var filling = Filling {}, left = template
   loop {
     (words, from_slot) = left.cut('<')
@@ -175,7 +184,7 @@ fn Reader.fill(edit self, template: Str) -> Filling? {
       "low" => filling.low = try @value()
       "high" => filling.high = try @value()
       "values" => filling.values = try @values()
-      else => filling.values = [try @value()]
+      else => filling.values = [try @value(is_check)]
     }
 
     left = after else panic("a placeholder isn't closed")
@@ -192,10 +201,11 @@ fn Reader.values(edit self) -> List<Value>? {
   values + [try @value()]
 }
 
-fn Reader.value(edit self) -> Value? {
-  digits = @rest[..@rest.bytes.find_where(byte => not byte.is_digit()) else @rest.size]
-  @rest = @rest[digits.size..]
-  Value.whole(try digits.to_int())
+fn Reader.value(edit self, is_operand: Bool = false) -> Value? {
+  kind = @topic().field.kind
+  (value, rest) = try if is_operand { read_operand(@rest, kind) } else { read_value(@rest, kind) }
+  @rest = @rest[@rest.size - rest.size..]
+  value
 }
 
 fn Reader.topic(self) -> read Topic { @topics[@subject else panic("there's no subject yet")] }

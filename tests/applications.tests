@@ -1,0 +1,210 @@
+// Draws a whole application: a phrase table with any kinds of field and any words of its own. Drawn
+// conditions and cases are about small numbers, so this also translates those into its values.
+
+import plainwords {
+  Bound, Case, Check, CheckPhrases, Comparison, Condition, Entry, Field, Kind, Phrase, PhraseTable,
+  Unit, Value,
+}
+import sim
+import time
+import ../logic/samples { draw_case, draw_condition, fields }
+import ./glossary { Topic, topic_of }
+
+pub type Application { pub readonly phrase_table: PhraseTable, pub readonly topics: List<Topic> }
+
+// The drawn numbers, and what stands for each of them in a field of another type.
+const numbers: List<Value> = List.filled_by(9, i => Value.whole(i - 1))
+const thousandths: List<Int> = [-2_000_000, -1500, -1, 0, 999, 1000, 1001, 1_234_560, 1_234_561]
+
+const dates: List<Text> = [
+  "0001-01-01", "0999-12-31", "1000-01-01", "2027-02-28", "2027-03-01", "2027-10-02", "2028-02-29",
+  "9999-12-30", "9999-12-31",
+]
+
+const texts: List<Text> = [
+  "",
+  `a" or "b`,
+  "a",
+  "missing, and\n- 2 <value>",
+  "missing",
+  "x” and “y\\",
+  "x",
+  "a\u{200b}",
+  "\\n",
+]
+
+const labels: List<Text> = [
+  "Spain",
+  "Trinidad and Tobago",
+  "0",
+  `"A", or <values>`,
+  "1",
+  "missing",
+  "present",
+  "2",
+  "none",
+]
+
+type Thousandths = Decimal(3)
+
+const kinds: List<Kind> = [
+  :number(Unit {}),
+  :number(Unit { before: "$", min_places: 2 }),
+  :number(Unit { after: " nights", after_one: " night" }),
+  :date,
+  :date,
+  :text,
+  :choice(Map.of_pairs(List.filled_by(labels.size, i => ("code {i}", labels[i])))),
+]
+
+const loose_units: List<Unit> = [
+  Unit { before: "plus or minus " },
+  Unit { after: " or so" },
+  Unit { after: " stays", after_one: " bed and breakfast" },
+]
+
+const subjects: List<Text> = ["age", "sign-up order", "brand"]
+const loose_subjects: List<Text> = ["terms and conditions", "city, state", "mother or father"]
+
+// For each phrase, one that could replace it, and one with a joiner that nothing marks.
+table replacements(phrase: Phrase) -> (Str, Str) {
+  :missing                => ("wasn't given", "is blank or unknown")
+  :present                => ("is known", "is given and known")
+  :equal                  => ("equals <value>", "is <value>, exactly")
+  :not_equal              => ("differs from <value>", "is anything but <value>")
+  :one_of                 => ("matches any of <values>", "is <values>")
+  :none_of                => ("matches none of <values>", "is none of <values>, at all")
+  :less_than              => ("is under <value>", "is neither <value> nor above")
+  :at_most                => ("is <value> at worst", "is <value> or less")
+  :more_than              => ("exceeds <value>", "is over & above <value>")
+  :at_least               => ("reaches <value>", "is on or after <value>")
+  :between_including_both => ("runs from <low> through <high>", "is <low> and up through <high>")
+  :between_including_low  => ("is below <high> from <low> on", "reaches <low> and is under <high>")
+  :between_including_high => ("lies between <low> (out) and <high> (in)", "exceeds <low>, to <high>")
+  :between_excluding_both => ("is inside <low>..<high>", "is between <low> and <high> but on neither")
+}
+
+// One loose word rules out most sentences, so half of the applications have none.
+pub fn draw_application() -> Application {
+  allows_loose = Sim.below(2) == 0
+  shared = draw_phrases(allows_loose)
+  drawn = List.filled_by(fields.size, at => draw_field(at, allows_loose))
+  Application {
+    phrase_table: PhraseTable(drawn, shared),
+    topics: drawn.map(field => topic_of(field, shared)),
+  }
+}
+
+fn draw_field(at: Int, allows_loose: Bool) -> Field {
+  Field {
+    name: fields[at],
+    subject: if draw_is_loose(allows_loose) { loose_subjects[at] } else { subjects[at] },
+    kind: if draw_is_loose(allows_loose) {
+      :number(sim.one_of(loose_units))
+    } else {
+      sim.one_of(kinds)
+    },
+    can_be_missing: Sim.below(4) != 0,
+    phrases: draw_phrases(allows_loose),
+    checks: [
+      CheckPhrases {
+        name: "lucky",
+        passes: if draw_is_loose(allows_loose) { "is lucky or skilled" } else { "is lucky" },
+        does_not_pass: "is not lucky",
+      },
+      CheckPhrases {
+        name: "near",
+        passes: "lies near <value>",
+        does_not_pass: if draw_is_loose(allows_loose) {
+          "is far, from <value>"
+        } else {
+          "does not lie near <value>"
+        },
+      },
+    ],
+  }
+}
+
+fn draw_phrases(allows_loose: Bool) -> Map<Phrase, Text> {
+  var phrases = Map<Phrase, Text>()
+  for phrase in Phrase.all {
+    if Sim.below(6) != 0 { continue }
+    (plain, loose) = replacements(phrase)
+    phrases[phrase] = if allows_loose and Sim.below(2) == 0 { loose } else { plain }
+  }
+
+  phrases
+}
+
+fn draw_is_loose(allows_loose: Bool) -> Bool { allows_loose and Sim.below(6) == 0 }
+
+pub fn Application.draw_case(self) -> Case {
+  required = @topics.filter(topic => not topic.field.can_be_missing).map(topic => topic.field.name)
+  var case = draw_case(Set.of(required))
+  for name, edit entry in case {
+    kind = @kind_of(name)
+    entry = Entry {
+      value: value_for(kind, entry.value),
+      passed: entry.passed.map(check => check_for(kind, check)),
+    }
+  }
+
+  case
+}
+
+pub fn Application.draw_condition(self, depth: Size, field_count: Int) -> Condition {
+  @translated(draw_condition(depth, field_count))
+}
+
+fn Application.translated(self, condition: Condition) -> Condition {
+  match condition {
+    :all_of(parts) => :all_of(parts.map(part => @translated(part)))
+    :any_of(parts) => :any_of(parts.map(part => @translated(part)))
+    :negated(inner) => :negated(@translated(inner))
+    :field(name, comparison) => :field(name, comparison_for(@kind_of(name), comparison))
+  }
+}
+
+fn Application.kind_of(self, name: Str) -> Kind {
+  @topics.first_where(topic => topic.field.name == name)?.field.kind else panic("no such field")
+}
+
+fn comparison_for(kind: Kind, comparison: Comparison) -> Comparison {
+  is_ordered = kind is :number(_) | :date
+  match comparison {
+    :missing | :present => comparison
+    :equal(number) => :equal(value_for(kind, number))
+    :not_equal(number) => :not_equal(value_for(kind, number))
+    :one_of(list) => :one_of(list.map(number => value_for(kind, number)))
+    :none_of(list) => :none_of(list.map(number => value_for(kind, number)))
+    :passes(check) => :passes(check_for(kind, check))
+    :does_not_pass(check) => :does_not_pass(check_for(kind, check))
+    // Text has no bounds, so it gets a list of the values inside the bound.
+    _ if not is_ordered => {
+      inside = numbers.filter(value => comparison.holds(Entry { value }))
+      comparison_for(kind, :one_of(inside))
+    }
+    :less_than(number) => :less_than(value_for(kind, number))
+    :at_most(number) => :at_most(value_for(kind, number))
+    :more_than(number) => :more_than(value_for(kind, number))
+    :at_least(number) => :at_least(value_for(kind, number))
+    :between(low, high) => :between(
+      Bound { ..low, value: value_for(kind, low.value) },
+      Bound { ..high, value: value_for(kind, high.value) },
+    )
+  }
+}
+
+fn check_for(kind: Kind, check: Check) -> Check {
+  Check { ..check, operand: check.operand.map(number => value_for(kind, number)) }
+}
+
+fn value_for(kind: Kind, number: Value) -> Value {
+  at = numbers.find(number) else panic("that number is never drawn")
+  match kind {
+    :number(_) => Value.decimal(Thousandths.units(thousandths[at]))
+    :date => :date(time.Date.parse(dates[at]) else panic("that's a date"))
+    :text => :text(texts[at])
+    :choice(_) => :text("code {at}")
+  }
+}
