@@ -89,12 +89,17 @@ fn Reader.item(edit self) -> Condition {
 // A marked group ends with the part that follows its first joiner.
 fn Reader.marked(edit self, joiner: Str, verb: Str) -> Condition {
   has_own_subjects = @is_at_subject()
-  var parts = List<Condition>(), is_last = false
+  var parts = List<Condition>(), is_last = false, has_bare_value = false
   loop {
     if has_own_subjects { expect @eat_subject() }
 
     (part, wording) = @comparison(verb)
     parts.push(part)
+
+    // In "is either 1 or 5 at worst", the last words could be about both values.
+    said = wording.template.trim_prefix(verb)
+    expect not (has_bare_value and said.starts_with("<value> "))
+    if said == "<value>" { has_bare_value = true }
     if is_last { break }
 
     // The "or" of a list could be taken for the group's.

@@ -2,12 +2,13 @@
 
 import unicode
 import ../logic/condition { Comparison }
-import ./phrases { Field, high_slot, low_slot, values_slot, visible }
+import ./phrases { Field, high_slot, low_slot, value_slot, values_slot, visible }
 import ./wording { is_quote_mark, template_for }
 
 // A list has an "or" of its own, which its "one of" or "none of" marks. A loose phrase has a joiner
-// that nothing marks, as "is red or amber" does, so it never shares a line with another.
-pub type Form = plain | list | loose
+// that nothing marks, as "is red or amber" does, so it never shares a line with another. A
+// phrase that's `value_first` is plain too, but has only "is" before its value.
+pub type Form = plain | value_first | list | loose
 
 const grouping_words: List<Text> = [
   "and", "or", "nor", "but", "either", "neither", "both", "unless", "except",
@@ -31,7 +32,8 @@ pub fn form_of(field: Field, comparison: Comparison) -> Form {
       }
     }
     :between(_, _) => if could_group(without_range_joiner(template)) { :loose } else { :plain }
-    else => if could_group(template) { :loose } else { :plain }
+    _ if could_group(template) => :loose
+    else => if template.starts_with("is {value_slot}") { :value_first } else { :plain }
   }
 }
 

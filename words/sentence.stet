@@ -55,7 +55,7 @@ fn unmarked(joiner: Joiner, parts: [Draft]) -> Text? {
   }
 
   // Items that have joiners of their own are set apart more firmly.
-  if parts.all(part => single_form(part) == :plain) {
+  if parts.all(part => single_form(part) is some(:plain | :value_first)) {
     series(items, joiner.word)
   } else {
     items.join(", {joiner.word} ")
@@ -94,12 +94,19 @@ fn marked(joiner: Joiner, parts: [Draft]) -> Text? {
     items.push(try run_together(part))
   }
 
-  // "Is either missing or 5" reads better than "either is missing or is 5".
-  if parts.all(part => part is :phrase(words, _) and words.starts_with("is ")) {
+  if can_share_is(parts) {
     return "is {joiner.marker} {series(items.map(item => Text(item.trim_prefix("is "))), joiner.word)}"
   }
 
   "{joiner.marker} {series(items, joiner.word)}"
+}
+
+// "Is either missing or 5" reads better than "either is missing or is 5". But two values aren't put
+// side by side, since in "is either May 1 or June 1 at the earliest" the last words could cover
+// both.
+fn can_share_is(parts: [Draft]) -> Bool {
+  parts.all(part => part is :phrase(words, _) and words.starts_with("is "))
+    and parts.count(part => part is :phrase(_, :value_first)) <= 1
 }
 
 // Returns none unless the draft is a single comparison.
@@ -134,7 +141,7 @@ pub spec fn fits_on_a_line(draft: Draft) -> Bool {
 
 spec fn is_free_of_loose_words(draft: Draft) -> Bool {
   match draft {
-    :phrase(_, form) => form is :plain | :list
+    :phrase(_, form) => form is :plain | :value_first | :list
     :about(_, inner) => is_free_of_loose_words(inner)
     :group(_, parts) => parts.all(part => is_free_of_loose_words(part))
   }

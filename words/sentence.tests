@@ -1,4 +1,6 @@
+import time
 import ../logic/condition { Condition }
+import ../logic/value { Value }
 import ./draft { drafted }
 import ./sample_table { check_of, n, sample_table }
 
@@ -32,6 +34,16 @@ test "a group about one subject is marked, and ends at the next subject" {
     == `Age is either missing or less than 18, and country is either missing or not "France", and score is more than 7.`
   expect sentence(:all_of([:negated(:field("email", :passes(check_of("contains", "@")))), good]))
     == `Email either is missing or does not contain "@", and score is more than 7.`
+}
+
+test "the words after one value can't be taken to cover another" {
+  march = Value.date(time.Date { year: 2027, month: 3, day: 1 })
+  june = Value.date(time.Date { year: 2027, month: 6, day: 1 })
+  from_june = Condition.field("joined", :at_least(june))
+  expect sentence(:all_of([:any_of([:field("joined", :equal(march)), from_june]), good]))
+    == "Joining date either is 2027-03-01 or is 2027-06-01 at the earliest, and score is more than 7."
+  expect sentence(:all_of([:any_of([:field("joined", :missing), from_june]), good]))
+    == "Joining date is either missing or 2027-06-01 at the earliest, and score is more than 7."
 }
 
 test "a list of values is set apart from what follows it" {
