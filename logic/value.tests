@@ -27,3 +27,25 @@ test "decimals keep their order" (a: Cents, b: Cents) {
 }
 
 expect Value.decimal(Cents.units(1800)) == Value.whole(18)
+
+test "dates are in calendar order" (a: time.Date, b: time.Date) {
+  expect Value.date(a).is_below(:date(b)) == (a.day_number() < b.day_number())
+}
+
+test "texts are in the order of their bytes, after numbers and then dates" {
+  ascending: List<Value> = [
+    Value.whole(Int.min_value()),
+    Value.whole(Int.max_value()),
+    :date(time.Date { year: 1, month: 1, day: 1 }),
+    :date(time.Date { year: 9999, month: 12, day: 31 }),
+    :text(""),
+    :text("10"),
+    :text("9"),
+    :text("Z"),
+    :text("a"),
+    :text("é"),
+  ]
+
+  (i, j) = (each(0..ascending.size), each(0..ascending.size))
+  expect ascending[i].is_below(ascending[j]) == (i < j)
+}
