@@ -173,6 +173,12 @@ test "no phrase may lose a placeholder, or gain one" {
   }
 }
 
+test "either phrase of a check has its operand once, and no other placeholder" {
+  wrong = each("is near <value> <value>", "is near <value> <values>", "is near <value> <low>")
+  field = each(even_with(wrong, "is far from <value>"), even_with("is far from <value>", wrong))
+  expect PhraseTable([field]) fails TableError { reason: :wrong_slots, .. }
+}
+
 test "a check's phrases can't read like each other, or like another check's" {
   expect PhraseTable([even_with("is even", "Is  even")]) fails TableError { reason: :repeated, .. }
 

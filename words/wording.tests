@@ -42,6 +42,20 @@ test "a number has its unit, and keeps all of its digits" {
     == "is one of 1 night, 2 nights, or 1000 nights"
 }
 
+test "only exactly 1 takes the singular unit" {
+  digits = each("-1", "0", "10", "11", "21", "101")
+  expect say("stay", :equal(n(digits.to_int() else panic("that's a number"))))
+    == "is {digits} nights"
+  expect say("stay", :equal(Value.decimal(Cents.units(150)))) == "is 1.5 nights"
+}
+
+test "a unit that looks like a placeholder isn't filled in" {
+  field = Field { name: "tag", subject: "tag", kind: :number(Unit { after: " <low><high>" }) }
+  ends = [1, 2].map(number => Bound { value: n(number), is_included: true })
+  expect worded(field, :between(ends[0], ends[1]))
+    == "is between 1 <low><high> and 2 <low><high> inclusive"
+}
+
 test "a choice is shown by its label" {
   expect say("country", :none_of([:text("FR"), :text("TT")]))
     == `is none of "France" or "Trinidad and Tobago"`
@@ -60,6 +74,16 @@ test "a text can't end its quote or its line, or hide a character" {
   expect quoted("a” or “b") == `"a\” or \“b"`
   expect quoted("a\n- b\u{202e}\u{200b}") == `"a\n- b\u{202e}\u{200b}"`
   expect quoted("") == `""`
+}
+
+test "every kind of quote mark is escaped" {
+  mark = each("\"", "“", "”", "„", "\u{201f}", "\u{2033}", "\u{ff02}")
+  expect quoted("a{mark}b") == "\"a\\{mark}b\""
+}
+
+test "the invisible characters that scripts and emoji need are left alone" {
+  needed = each("\u{200c}", "\u{200d}", "\u{fe00}", "\u{fe0f}")
+  expect quoted("a{needed}b") == "\"a{needed}b\""
 }
 
 test "different texts are quoted differently, on one line" (a: Text, b: Text) {
