@@ -58,6 +58,8 @@ pub fn ValueSet.combined(self, joiner: Joiner, other: ValueSet) -> ValueSet {
   while i < @marks.size or j < other.marks.size {
     invariant all_precede(marks, @marks, i) and all_precede(marks, other.marks, j)
     invariant all_precede(@marks[..i], other.marks, j) and all_precede(other.marks[..j], @marks, i)
+
+    // This is why `has_below` can be read from the result, and not worked out from both sets.
     invariant has_highest(has_lowest, marks) == joiner.apply(
       has_highest(@has_lowest, @marks[..i]),
       has_highest(other.has_lowest, other.marks[..j]),

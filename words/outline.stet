@@ -33,12 +33,7 @@ fn add_lines(edit lines: List<Line>, draft: Draft, depth: Size) {
   }
 
   lines.push(Line { depth, text })
-  for part in parts {
-    invariant lines.size > (old lines).size and lines[..(old lines).size] == old lines
-    invariant is_nested_under(lines[(old lines).size..], depth)
-
-    add_lines(edit lines, part, depth + 1)
-  }
+  for part in parts { add_lines(edit lines, part, depth + 1) }
 }
 
 // Whether the first line has this depth, and the rest are under it with no level skipped.
