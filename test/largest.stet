@@ -5,7 +5,7 @@ import plainwords { Condition, Field, PhraseTable, Unit, Value, explain }
 const width = 1_000_000
 const depth = 100_000
 
-type WrongText { about: Text }
+data WrongText { about: Text }
 
 fn age_is(number: Int) -> Condition { :field("age", :equal(Value.whole(number))) }
 
