@@ -2,7 +2,8 @@
 
 import time
 import plainwords {
-  Condition, ConditionError, Field, Line, PhraseTable, Unit, Value, explain, outline,
+  Bound, Check, CheckPhrases, Condition, ConditionError, Field, Line, Phrase, PhraseTable, Unit,
+  Value, explain, outline,
 }
 
 const adult = Condition.field("age", :at_least(Value.whole(18)))
@@ -86,4 +87,29 @@ test "bounds on a date merge in calendar order" {
 
   expect explain(rule, dates, :sql)
     == :sentence("Due date is between 2027-01-01 (included) and 9999-01-01 (excluded).")
+}
+
+const country = Field { name: "country", subject: "country", kind: :text, can_be_missing: false }
+
+test "a value isn't run together with a range or a check that begins with one" {
+  code = Field {
+    name: "code",
+    subject: "code",
+    kind: :number(Unit {}),
+    can_be_missing: false,
+    phrases: Map.of_pairs([(Phrase.between_including_both, Text("is <low> to <high> inclusive"))]),
+    checks: [
+      CheckPhrases { name: "short", passes: "is 3 digits long", does_not_pass: "is longer" },
+    ],
+  }
+
+  ends = [10, 20].map(number => Bound { value: Value.whole(number), is_included: true })
+  (other, words) = each(
+    (Condition.field("code", :between(ends[0], ends[1])), "10 to 20 inclusive"),
+    (Condition.field("code", :passes(Check { name: "short" })), "3 digits long"),
+  )
+
+  rule = Condition.all_of([:any_of([:field("code", :equal(Value.whole(5))), other]), french])
+  expect explain(rule, PhraseTable([code, country]), :sql)
+    == :sentence("Code either is 5 or is {words}, and country is \"France\".")
 }
