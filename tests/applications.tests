@@ -84,6 +84,16 @@ table replacements(phrase: Phrase) -> (Str, Str) {
   :between_excluding_both => ("is inside <low>..<high>", "is between <low> and <high> but on neither")
 }
 
+// Replacements that have a value straight after "is", in each way that a phrase can.
+const value_first_replacements = Map<Phrase, Text>.of_pairs([
+  (:less_than, "is #<value> less a bit"),
+  (:more_than, "is  <value> exclusive upward"),
+  (:at_least, "is <value>+"),
+  (:between_including_both, "is <low> to <high> inclusive"),
+  (:between_including_low, "is <high> (out) down to <low> (in)"),
+  (:between_excluding_both, "is (<low>..<high>)"),
+])
+
 // One loose word rules out most sentences, so half of the applications have none.
 pub fn draw_application() -> Application {
   allows_loose = Sim.below(2) == 0
@@ -110,7 +120,7 @@ fn draw_field(at: Int, allows_loose: Bool) -> Field {
       CheckPhrases {
         name: "lucky",
         passes: if draw_is_loose(allows_loose) { "is lucky or skilled" } else { "is lucky" },
-        does_not_pass: "is not lucky",
+        does_not_pass: if Sim.below(2) == 0 { "is not lucky" } else { "is 7 years out of luck" },
       },
       CheckPhrases {
         name: "near",
@@ -126,7 +136,7 @@ fn draw_field(at: Int, allows_loose: Bool) -> Field {
 }
 
 fn draw_phrases(allows_loose: Bool) -> Map<Phrase, Text> {
-  var phrases = Map<Phrase, Text>()
+  var phrases = if Sim.below(4) == 0 { value_first_replacements } else { Map<Phrase, Text>() }
   for phrase in Phrase.all {
     if Sim.below(6) != 0 { continue }
     (plain, loose) = replacements(phrase)

@@ -93,12 +93,14 @@ fn Reader.marked(edit self, joiner: Str, verb: Str) -> Condition {
   loop {
     if has_own_subjects { expect @eat_subject() }
 
+    start = @rest
     (part, wording) = @comparison(verb)
     parts.push(part)
 
     // In "is either 1 or 5 at worst", the last words could be about both values.
-    said = wording.template.trim_prefix(verb)
-    expect not (has_bare_value and said.starts_with("<value> "))
+    said = wording.template.trim_prefix(verb).trim()
+    begins_with_value = said.starts_with("<") or not start.trim()[0].is_letter()
+    expect not (has_bare_value and begins_with_value)
     if said == "<value>" { has_bare_value = true }
     if is_last { break }
 
