@@ -14,7 +14,7 @@
 
 ## Other rules that a user would notice
 - "Either A or B" also accepts a case where both are true.
-- A marked group says "is" once, as in "is either missing or 5", unless two of its parts would then begin with a value. So it's "either is 2027-03-01 or is 2027-06-01 at the earliest".
+- A marked group says "is" once, as in "is either missing or 5", unless two of its parts would then begin with a value. So it's "either is 2027-03-01 or is 2027-06-01 at the earliest". The digits in a phrase such as "is 3 digits long" count as a value.
 - A group's fields come in order of first mention, and then its subgroups. For one field, "missing" or "present" comes first, then single values in ascending order, then ranges, then the application's checks. A sentence moves a marked group to the end.
 - Choices are listed in the order of their codes, and not their labels.
 - A part that can't affect the answer because it's always true or always false is left out. If the whole is, the text is "Every case matches" or "No case matches". An empty `all_of` is true, and an empty `any_of` is false.

@@ -23,6 +23,7 @@ pub fn form_of(field: Field, comparison: Comparison) -> Form {
   template = template_for(field, comparison)
   if could_group(field.subject) or has_loose_unit(field) { return :loose }
 
+  unlisted: Form = if has_value_first(template) { :value_first } else { :plain }
   match comparison {
     :one_of(_) | :none_of(_) => {
       if template.contains(" of {values_slot}") and not could_group(template) {
@@ -31,9 +32,8 @@ pub fn form_of(field: Field, comparison: Comparison) -> Form {
         :loose
       }
     }
-    :between(_, _) => if could_group(without_range_joiner(template)) { :loose } else { :plain }
-    _ if could_group(template) => :loose
-    else => if template.starts_with("is {value_slot}") { :value_first } else { :plain }
+    :between(_, _) => if could_group(without_range_joiner(template)) { :loose } else { unlisted }
+    else => if could_group(template) { :loose } else { unlisted }
   }
 }
 
@@ -51,6 +51,14 @@ pub spec fn has_unmarked_joiner(field: Field, comparison: Comparison) -> Bool {
     :one_of(_) | :none_of(_) => could_group(template) or not template.contains(" of <values>")
     else => could_group(template)
   }
+}
+
+// Whether the word after "is" has a placeholder or digits, as in "is $<low> up" or "is 3 digits
+// long".
+fn has_value_first(template: Str) -> Bool {
+  ["is", word, ..] = unicode.words(template) else return false
+  [value_slot, low_slot, high_slot].any(slot => word.contains(slot))
+    or word.chars.any(char => unicode.is_digit(char))
 }
 
 fn has_loose_unit(field: Field) -> Bool {
