@@ -113,3 +113,19 @@ test "a value isn't run together with a range or a check that begins with one" {
   expect explain(rule, PhraseTable([code, country]), :sql)
     == :sentence("Code either is 5 or is {words}, and country is \"France\".")
 }
+
+test "a list that nothing marks doesn't share a line with an 'and'" {
+  citizen = Field {
+    ..country,
+    subject: "applicant",
+    phrases: Map.of_pairs([(Phrase.one_of, Text("is a citizen of <values>"))]),
+  }
+
+  age = Field { name: "age", subject: "age", kind: :number(Unit {}) }
+  rule = Condition.all_of([adult, :field("country", :one_of([:text("France"), :text("Spain")]))])
+  expect "{explain(rule, PhraseTable([age, citizen]), :sql)}" == """
+    All of these are true:
+    - age is at least 18
+    - applicant is a citizen of "France" or "Spain"
+    """
+}
