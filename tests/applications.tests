@@ -72,7 +72,7 @@ table replacements(phrase: Phrase) -> (Str, Str) {
   :present                => ("is known", "is given and known")
   :equal                  => ("equals <value>", "is <value>, exactly")
   :not_equal              => ("differs from <value>", "is anything but <value>")
-  :one_of                 => ("matches any of <values>", "is <values>")
+  :one_of                 => ("matches any of <values>", "is one of <values> or so")
   :none_of                => ("matches none of <values>", "is none of <values>, at all")
   :less_than              => ("is under <value>", "is neither <value> nor above")
   :at_most                => ("is <value> at worst", "is <value> or less")
@@ -93,6 +93,15 @@ const value_first_replacements = Map<Phrase, Text>.of_pairs([
   (:between_including_low, "is <high> (out) down to <low> (in)"),
   (:between_excluding_both, "is (<low>..<high>)"),
 ])
+
+// Ways to introduce a list that don't say how many of its values count.
+const unmarked_lists: List<Text> = [
+  "is <values>",
+  "is a citizen of <values>",
+  "is in the zone of <values>",
+  "is a company of <values>",
+  "has one copy of <values>",
+]
 
 // One loose word rules out most sentences, so half of the applications have none.
 pub fn draw_application() -> Application {
@@ -143,6 +152,7 @@ fn draw_phrases(allows_loose: Bool) -> Map<Phrase, Text> {
     phrases[phrase] = if allows_loose and Sim.below(2) == 0 { loose } else { plain }
   }
 
+  if draw_is_loose(allows_loose) { phrases[:one_of] = sim.one_of(unmarked_lists) }
   phrases
 }
 

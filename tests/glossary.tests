@@ -32,7 +32,10 @@ pub fn topic_of(field: Field, shared: Map<Phrase, Text> = Map()) -> Topic {
 // Whether saying this of the field brings in a joiner that nothing marks.
 pub fn Topic.has_loose_words(self, wording: Wording) -> Bool {
   template = wording.template
-  if template.contains("<values>") and not template.contains("of <values>") { return true }
+  if template.cut_text("<values>") is (start, some(_)) {
+    // Only words that say how many of the values count show where the list's "or" belongs.
+    if start.words().list() is not [.., "one" | "any" | "none", "of"] { return true }
+  }
 
   var words = "{@field.subject} "
   words.add(

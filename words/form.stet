@@ -48,7 +48,10 @@ pub spec fn has_unmarked_joiner(field: Field, comparison: Comparison) -> Bool {
   template = template_for(field, comparison)
   match comparison {
     :between(_, _) => could_group(without_range_joiner(template))
-    :one_of(_) | :none_of(_) => could_group(template) or not template.contains(" of <values>")
+    :one_of(_) | :none_of(_) => could_group(template)
+      or not (template.contains(" one of <values>")
+        or template.contains(" any of <values>")
+        or template.contains(" none of <values>"))
     else => could_group(template)
   }
 }
