@@ -25,12 +25,10 @@ pub fn form_of(field: Field, comparison: Comparison) -> Form {
 
   unlisted: Form = if has_value_first(template) { :value_first } else { :plain }
   match comparison {
-    :one_of(_) | :none_of(_) => {
-      if template.contains(" of {values_slot}") and not could_group(template) {
-        :list
-      } else {
-        :loose
-      }
+    :one_of(_) | :none_of(_) => if marks_its_list(template) and not could_group(template) {
+      :list
+    } else {
+      :loose
     }
     :between(_, _) => if could_group(without_range_joiner(template)) { :loose } else { unlisted }
     else => if could_group(template) { :loose } else { unlisted }
@@ -54,6 +52,11 @@ pub spec fn has_unmarked_joiner(field: Field, comparison: Comparison) -> Bool {
         or template.contains(" none of <values>"))
     else => could_group(template)
   }
+}
+
+// "Of" isn't enough by itself, as "is a citizen of" shows.
+fn marks_its_list(template: Str) -> Bool {
+  ["one", "any", "none"].any(count => template.contains(" {count} of {values_slot}"))
 }
 
 // Whether the word after "is" has a placeholder or digits, as in "is $<low> up" or "is 3 digits
