@@ -129,3 +129,21 @@ test "a list that nothing marks doesn't share a line with an 'and'" {
     - applicant is a citizen of "France" or "Spain"
     """
 }
+
+test "a choice can be ranked by a check that's worded like a bound" {
+  priority = Field {
+    name: "priority",
+    subject: "priority",
+    kind: :choice(Map.of_pairs([("1", Text("Low")), ("2", Text("High"))])),
+    checks: [
+      CheckPhrases {
+        name: "minimum",
+        passes: "is at least <value>",
+        does_not_pass: "is less than <value>",
+      },
+    ],
+  }
+
+  rule = Condition.field("priority", :passes(Check { name: "minimum", operand: Value.text("2") }))
+  expect explain(rule, PhraseTable([priority]), :sql) == :sentence(`Priority is at least "High".`)
+}
