@@ -2,8 +2,7 @@
 
 import time
 import plainwords {
-  Bound, CheckPhrases, Comparison, Field, Kind, Phrase, PhraseTable, TableError, Unit, Value,
-  explain,
+  CheckPhrases, Comparison, Field, Kind, Phrase, PhraseTable, TableError, Unit, Value, explain,
 }
 import ./glossary { topic_of }
 

@@ -38,11 +38,18 @@ fn Phrase.for_dates(self) -> Str {
   }
 }
 
+fn Phrase.is_bound(self) -> Bool {
+  self is not :missing | :present | :equal | :not_equal | :one_of | :none_of
+}
+
 // How a number is written, as in "$9.50" or "18 years". `after_one` replaces `after` for 1.
 pub data Unit { before: Text = "", after: Text = "", after_one: Text? = none, min_places: u8 = 0 }
 
 // A choice is a text from a fixed list, and maps each to the label that people see.
 pub type Kind = number(Unit) | date | text | choice(Map<Text, Text>)
+
+// Applications sort text in many ways, so merging bounds on it could change what's accepted.
+pub fn Kind.can_have_bounds(self) -> Bool { self is :number(_) | :date }
 
 // The words for one of the application's own checks. Both have <value> if it takes an operand.
 pub data CheckPhrases { name: Text, passes: Text, does_not_pass: Text }
@@ -108,7 +115,8 @@ pub fn PhraseTable.new(fields: [Field], phrases: Map<Phrase, Text> = Map()) -> P
 
     if by_name.has(field.name) { field.refuse(field.name, :repeated) }
     field.reserve(field.subject, edit subjects)
-    field.vet_templates()
+    field.vet_phrases()
+    field.vet_checks()
     field.vet_kind()
     by_name[field.name] = field
   }
@@ -128,10 +136,10 @@ pub fn PhraseTable.required_fields(self) -> Set<Text> {
 
 // No two comparisons may read alike. Above all, that keeps an included bound from looking like an
 // excluded one.
-fn Field.vet_templates(self) {
-  claim if succeeds { @has_legible_phrases() and @has_legible_checks() }
+fn Field.vet_phrases(self) {
+  claim if succeeds { @has_legible_phrases() }
 
-  var templates = Set<Text>(), check_names = Set<Text>()
+  var templates = Set<Text>()
   for at, phrase in Phrase.all {
     invariant every done: Phrase {
       if Int(done) < at {
@@ -151,8 +159,15 @@ fn Field.vet_templates(self) {
     @reserve(template, edit templates)
     @vet_slots(template, like: phrase.usual)
   }
+}
 
-  prove @has_legible_phrases()
+// A field that can't have bounds is ranked by a check, so it leaves their words free for one.
+fn Field.vet_checks(self) {
+  claim if succeeds { @has_legible_checks() }
+
+  usable = Phrase.all.filter(phrase => @kind.can_have_bounds() or not phrase.is_bound())
+  var templates = Set.of(usable.map(phrase => reading_key(@template(phrase))))
+  var check_names = Set<Text>()
   for at, check in @checks {
     invariant every done in @checks[..at] {
       is_printable(done.passes) and is_printable(done.does_not_pass)

@@ -110,9 +110,8 @@ fn value_fault(field: Field, value: Value) -> ConditionFault? {
   }
 }
 
-// Applications sort text in many ways, so merging bounds on it could change what's accepted.
 fn bound_fault(field: Field, value: Value) -> ConditionFault? {
-  if field.kind is :text | :choice(_) { :unordered } else { value_fault(field, value) }
+  if field.kind.can_have_bounds() { value_fault(field, value) } else { :unordered }
 }
 
 fn check_fault(field: Field, check: Check) -> ConditionFault? {
