@@ -147,3 +147,10 @@ test "a choice can be ranked by a check that's worded like a bound" {
   rule = Condition.field("priority", :passes(Check { name: "minimum", operand: Value.text("2") }))
   expect explain(rule, PhraseTable([priority]), :sql) == :sentence(`Priority is at least "High".`)
 }
+
+test "a Greek letter that begins a sentence stays the letter that it was" {
+  subject = each("β cell count", "µg per dose")
+  phrase_table = PhraseTable([Field { name: "lab", subject, kind: :number(Unit {}) }])
+  expect explain(:field("lab", :at_least(Value.whole(5))), phrase_table, :sql)
+    == :sentence("{subject} is at least 5.")
+}
