@@ -26,4 +26,4 @@
 - Numbers are never rounded, and have no separators for thousands. Dates are written as 2027-03-01. A check's numeric operand has no unit.
 - Inside a quoted text, quote marks, backslashes, line breaks and invisible characters are escaped. Zero-width joiners, non-joiners and variation selectors aren't, since some scripts and emoji need them.
 - Words in the phrase table read alike if they differ only in case, spacing or characters that don't show, such as a soft hyphen. Such a character doesn't hide a joiner either, and nor do full-width letters.
-- The first letter is capitalized, unless the first word has capitals of its own, as "iPhone" does.
+- The first letter is capitalized if it's a Latin one, unless the first word has capitals of its own, as "iPhone" does. So "β level" stays as it is, but "mg per dose" becomes "Mg per dose".

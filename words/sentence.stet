@@ -122,10 +122,12 @@ fn single_form(draft: Draft) -> Form? {
   }
 }
 
-// A first word that has capitals of its own, such as "iPhone" or "pH", is left as it is.
+// A first word that has capitals of its own, such as "iPhone" or "pH", is left as it is. So is a
+// letter of another script, since the capital of "β" or "µ" would be read as a B or an M.
 pub fn capitalized(text: Str) -> Text {
   (first_word, _) = text.cut(' ')
   first = first_word.chars.first() else return text
+  if unicode.script(first) is not :latin { return text }
   if first_word.chars.any(char => unicode.is_upper(char)) { return text }
   "{unicode.title_char(first)}{text[first.utf8_size()..]}"
 }
