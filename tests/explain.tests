@@ -154,3 +154,11 @@ test "a Greek letter that begins a sentence stays the letter that it was" {
   expect explain(:field("lab", :at_least(Value.whole(5))), phrase_table, :sql)
     == :sentence("{subject} is at least 5.")
 }
+
+test "a text can't pass for two comparisons by using a mark that looks like a quote" {
+  mark = '\u{2ba}'
+  rule =
+    Condition.all_of([:field("country", :equal(:text("A{mark} or country is {mark}B"))), adult])
+  expect explain(rule, phrases(), :sql)
+    == :sentence("Country is \"A\\{mark} or country is \\{mark}B\" and age is at least 18.")
+}
