@@ -3,6 +3,7 @@ import ../logic/value { Bound }
 import ./draft { drafted }
 import ./outline { indented, outline_of }
 import ./phrases { CheckPhrases, Phrase, PhraseTable, Unit }
+import ./quote_marks { quote_marks }
 import ./sample_table { n }
 import ./sentence { sentence_of }
 
@@ -42,7 +43,7 @@ fn each_field_with(words: Str) -> Field {
 
 // These are listed here too, so that one can't be dropped from the package unnoticed.
 const joiners = "and or nor but either neither both unless except OR (Unless)"
-const marks = ", ; & \" “ ” „ \u{201f} \u{2033} \u{ff02}"
+const marks = ", ; & {quote_marks.map(mark => "{mark}").join(" ")}"
 
 test "every word or mark that could group is found, wherever it is" {
   words = each("{joiners} {marks}".words().map(word => Text(word)))

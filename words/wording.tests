@@ -1,6 +1,7 @@
 import time
 import ../logic/condition { Check }
 import ../logic/value { Bound }
+import ./quote_marks { quote_marks }
 import ./sample_table { check_of, n, sample_table }
 
 type Cents = Decimal(2)
@@ -77,7 +78,7 @@ test "a text can't end its quote or its line, or hide a character" {
 }
 
 test "every kind of quote mark is escaped" {
-  mark = each("\"", "“", "”", "„", "\u{201f}", "\u{2033}", "\u{ff02}")
+  mark = each(quote_marks)
   expect quoted("a{mark}b") == "\"a\\{mark}b\""
 }
 
