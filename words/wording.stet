@@ -136,8 +136,16 @@ fn quoted(text: Str) -> Text {
   out + "\""
 }
 
+// Whether a reader could take the character for the " that ends a text.
 pub fn is_quote_mark(char: Char) -> Bool {
-  char is '"' | '“' | '”' | '„' | '\u{201f}' | '\u{2033}' | '\u{ff02}'
+  match Int(char) {
+    0x22 | 0x201c..=0x201f | 0x2e42 | 0x301d..=0x301f | 0xff02 => true  // Quotation marks.
+    0x275d | 0x275e | 0x2760 | 0x1f676..=0x1f678 => true  // Their ornamental forms.
+    0x2ba | 0x2033 | 0x2036 => true  // Double primes.
+    0x2dd | 0x2ee | 0x2f5 | 0x2f6 => true  // Double accents and apostrophes.
+    0x5f4 | 0x3003 => true  // The gershayim and the ditto mark.
+    else => false
+  }
 }
 
 // Joiners and variation selectors are left alone, since some scripts and emoji need them.
