@@ -162,3 +162,11 @@ test "a text can't pass for two comparisons by using a mark that looks like a qu
   expect explain(rule, phrases(), :sql)
     == :sentence("Country is \"A\\{mark} or country is \\{mark}B\" and age is at least 18.")
 }
+
+test "a pasted text doesn't pass for the one that it looks like" {
+  (pasted, shown) =
+    each(("New\u{a0}Zealand", `New\u{00a0}Zealand`), ("France\u{200d}", `France\u{200d}`))
+
+  expect explain(:field("country", :not_equal(:text(pasted))), phrases(), :sql)
+    == :sentence("Country is not \"{shown}\".")
+}
