@@ -82,9 +82,58 @@ test "every kind of quote mark is escaped" {
   expect quoted("a{mark}b") == "\"a\\{mark}b\""
 }
 
+// Every character that shows as nothing or as a gap, other than the ordinary space.
+fn unicode_blanks() -> List<Char> {
+  var found = List<Char>()
+  for code in 0x21..0xe1000 {
+    char = Char.of(u32(code)) else continue
+    is_blank_braille = code == 0x2800
+    if unicode.is_default_ignorable(char) or char.is_space() or is_blank_braille {
+      found.push(char)
+    }
+  }
+
+  found
+}
+
+test "nothing can hide in or beside a word of an alphabet that has no use for it" {
+  blanks = unicode_blanks()
+  expect blanks.size > 4000
+
+  (before, after) = each(
+    ("", ""),
+    ("", "admin"),
+    ("ad", "min"),
+    ("José", ""),
+    ("Jose\u{301}", ""),
+    ("route 66", ""),
+    ("Москва", ""),
+    ("Αθήνα", ""),
+    ("東京 office", ""),
+  )
+
+  for blank in blanks {
+    expect not quoted("{before}{blank}{blank}{after}").chars.any(char => char == blank)
+  }
+}
+
 test "the invisible characters that scripts and emoji need are left alone" {
-  needed = each("\u{200c}", "\u{200d}", "\u{fe00}", "\u{fe0f}")
-  expect quoted("a{needed}b") == "\"a{needed}b\""
+  text = each(
+    "\u{645}\u{6cc}\u{200c}\u{631}\u{648}\u{645}",  // Persian.
+    "\u{d05}\u{d35}\u{d28}\u{d4d}\u{200d}",         // Malayalam.
+    "\u{795e}\u{fe00}",                             // A variant of a Chinese character.
+    "山田\u{3000}太郎",
+    "I \u{2764}\u{fe0f}\u{200d}\u{1f525} it",  // A heart on fire.
+    "1\u{fe0f}\u{20e3}",                       // A key with a 1 on it.
+  )
+
+  expect quoted(text) == "\"{text}\""
+}
+
+test "a label keeps its own spacing" {
+  label = each("10\u{a0}kg", "Auf\u{200c}lage")
+  field = Field { name: "size", subject: "size", kind: :choice(Map.of_pairs([("A", Text(label))])) }
+  expect worded(field, :equal(:text("A"))) == "is \"{label}\""
 }
 
 test "different texts are quoted differently, on one line" (a: Text, b: Text) {
