@@ -24,6 +24,6 @@
 - A missing value isn't in an empty list, even in SQL, so `none_of([])` accepts it.
 - `simplify` has no phrase table, so it refuses nothing. It orders texts by their bytes, and numbers before dates before texts.
 - Numbers are never rounded, and have no separators for thousands. Dates are written as 2027-03-01. A check's numeric operand has no unit.
-- Inside a quoted text, quote marks, backslashes, line breaks and invisible characters are escaped. Zero-width joiners, non-joiners and variation selectors aren't, since some scripts and emoji need them.
+- Inside a quoted text, double quote marks and their lookalikes, backslashes, line breaks, invisible characters and unusual spaces are escaped. Some scripts and emoji need zero-width joiners, non-joiners, variation selectors and the wide space, so those are left alone after anything but ASCII or a Latin, Greek or Cyrillic letter. In a label, only the quote marks and backslashes are escaped.
 - Words in the phrase table read alike if they differ only in case, spacing or characters that don't show, such as a soft hyphen. Such a character doesn't hide a joiner either, and nor do full-width letters.
 - The first letter is capitalized if it's a Latin one, unless the first word has capitals of its own, as "iPhone" does. So "β level" stays as it is, but "mg per dose" becomes "Mg per dose".

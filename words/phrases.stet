@@ -194,7 +194,10 @@ fn Field.vet_kind(self) {
     :choice(labels) => {
       var seen = Set<Text>()
       for _, label in labels {
-        invariant every code, done in labels { _rest.has(code) or seen.has(reading_key(done)) }
+        invariant every code, done in labels {
+          _rest.has(code) or (is_printable(done) and seen.has(reading_key(done)))
+        }
+
         invariant every code, done in labels {
           every other_code, other in labels {
             _rest.has(code)
@@ -304,7 +307,7 @@ spec fn Field.has_legible_kind(self) -> Bool {
       and is_printable(unit.after)
       and if unit.after_one is some(words) { is_printable(words) } else { true }
     :choice(labels) => every code, label in labels {
-      every other_code, other in labels {
+      is_printable(label) and every other_code, other in labels {
         code == other_code or reading_key(label) != reading_key(other)
       }
     }

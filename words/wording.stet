@@ -102,7 +102,8 @@ fn shown(field: Field, value: Value) -> Text {
     (:number(number), :number(unit)) => with_unit(number, unit)
     (:number(number), _) => number.digits()
     (:date(date), _) => "{date}"
-    (:text(code), :choice(labels)) => quoted(labels.get(code) else panic("the choice was vetted"))
+    (:text(code), :choice(labels)) =>
+      quoted_label(labels.get(code) else panic("the choice was vetted"))
     (:text(text), _) => quoted(text)
   }
 }
@@ -121,19 +122,38 @@ fn with_unit(number: Number, unit: Unit) -> Text {
 // A text is always quoted, and nothing in it can end the quote or the line. So a value such as
 // "Trinidad and Tobago" or "missing" can't be read as part of the condition.
 fn quoted(text: Str) -> Text {
-  var out = "\""
-  for char in text.chars {
+  var out = "\"", may_need_shaping = false
+  chars = text.char_list()
+  for at, char in chars {
+    is_keycap = char == '\u{fe0f}' and chars.get(at + 1) == '\u{20e3}'
+    is_needed = is_keycap or (may_need_shaping and is_for_shaping(char))
     if char == '\n' {
       out.add(`\n`)
-    } else if char.is_unsafe_to_print() or is_invisible(char) {
+    } else if char.is_unsafe_to_print() or (is_invisible(char) and not is_needed) {
       out.add("\\u\{{Int(char).hex(4)}}")
     } else {
-      if char == '\\' or is_quote_mark(char) { out.push('\\') }
-      out.push_char(char)
+      push_escaping_quotes(edit out, char)
+      script = unicode.script(char)
+      if script is not :inherited {
+        may_need_shaping = Int(char) > 0x7f and script is not :latin | :greek | :cyrillic
+      }
     }
   }
 
   out + "\""
+}
+
+// A label needs fewer escapes, since a table has none with a line break, and no two that read
+// alike.
+fn quoted_label(label: Str) -> Text {
+  var out = "\""
+  for char in label.chars { push_escaping_quotes(edit out, char) }
+  out + "\""
+}
+
+fn push_escaping_quotes(edit out: Text, char: Char) {
+  if char == '\\' or is_quote_mark(char) { out.push('\\') }
+  out.push_char(char)
 }
 
 // Whether a reader could take the character for the " that ends a text.
@@ -148,7 +168,11 @@ pub fn is_quote_mark(char: Char) -> Bool {
   }
 }
 
-// Joiners and variation selectors are left alone, since some scripts and emoji need them.
+// Whether the character shows as nothing, or could be taken for an ordinary space.
 fn is_invisible(char: Char) -> Bool {
-  unicode.is_default_ignorable(char) and Int(char) is not 0x200c | 0x200d | 0xfe00..=0xfe0f
+  is_blank_braille = char == '\u{2800}'
+  unicode.is_default_ignorable(char) or (char.is_space() and char != ' ') or is_blank_braille
 }
+
+// Some scripts and emoji need joiners, variation selectors and the wide space.
+fn is_for_shaping(char: Char) -> Bool { Int(char) is 0x200c | 0x200d | 0xfe00..=0xfe0f | 0x3000 }

@@ -80,6 +80,7 @@ test "a text can't end its quote or its line, or hide a character" {
 test "every kind of quote mark is escaped" {
   mark = each(quote_marks)
   expect quoted("a{mark}b") == "\"a\\{mark}b\""
+  expect quoted_label("a{mark}b\\") == "\"a\\{mark}b\\\\\""
 }
 
 // Every character that shows as nothing or as a gap, other than the ordinary space.
@@ -131,7 +132,7 @@ test "the invisible characters that scripts and emoji need are left alone" {
 }
 
 test "a label keeps its own spacing" {
-  label = each("10\u{a0}kg", "Auf\u{200c}lage")
+  label = each("10\u{a0}kg", "Auf\u{200c}lage", "Bundes\u{ad}land")
   field = Field { name: "size", subject: "size", kind: :choice(Map.of_pairs([("A", Text(label))])) }
   expect worded(field, :equal(:text("A"))) == "is \"{label}\""
 }
