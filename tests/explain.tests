@@ -170,3 +170,9 @@ test "a pasted text doesn't pass for the one that it looks like" {
   expect explain(:field("country", :not_equal(:text(pasted))), phrases(), :sql)
     == :sentence("Country is not \"{shown}\".")
 }
+
+test "an abbreviation's full stop also ends the sentence" {
+  weight = Field { name: "weight", subject: "weight", kind: :number(Unit { after: " lbs." }) }
+  expect explain(:field("weight", :at_least(Value.whole(5))), PhraseTable([weight]), :sql)
+    == :sentence("Weight is at least 5 lbs.")
+}
