@@ -1,7 +1,8 @@
 import time
-import ../logic/condition { Condition }
+import ../logic/condition { Check, Comparison, Condition }
 import ../logic/value { Value }
 import ./draft { drafted }
+import ./phrases { CheckPhrases, Field, Phrase, PhraseTable, Unit }
 import ./sample_table { check_of, n, sample_table }
 
 const adult = Condition.field("age", :at_least(n(18)))
@@ -68,3 +69,21 @@ test "a condition that's always true or always false says so" {
 
 expect capitalized("âge is 3") == "Âge is 3"
 expect capitalized("iPhone model is 3") == "iPhone model is 3"
+
+test "a sentence ends with one full stop, whoever's words come last" {
+  words = each("approx", "approx.", "sq. ft", "sq. ft.")
+  plain = Field { name: "area", subject: "area", kind: :number(Unit {}) }
+  (field, comparison) = each<(Field, Comparison)>(
+    (Field { ..plain, kind: :number(Unit { after: " {words}" }) }, :at_least(n(2))),
+    (Field { ..plain, kind: :number(Unit { after_one: " {words}" }) }, :one_of([n(0), n(1)])),
+    (Field { ..plain, phrases: Map.of_pairs([(Phrase.present, "is in {words}")]) }, :present),
+    (
+      Field { ..plain, checks: [CheckPhrases { name: "own", passes: words, does_not_pass: "no" }] },
+      :passes(Check { name: "own" }),
+    ),
+  )
+
+  text = sentence_of(drafted(:field("area", comparison), PhraseTable([field]), :sql))
+    else panic("one comparison is always a sentence")
+  expect text.ends_with(" {words.trim_suffix(".")}.")
+}
