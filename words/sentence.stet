@@ -12,7 +12,9 @@ import ./wording { series }
 pub fn sentence_of(draft: Draft) -> Text? {
   claim (result is not none) == fits_on_a_line(draft)
 
-  capitalized(try run_together(draft)) + "."
+  // The full stop of an abbreviation, such as "lbs.", also ends the sentence.
+  words = capitalized(try run_together(draft))
+  if words.ends_with(".") { words } else { words + "." }
 }
 
 // The words of the sentence, without its capital or its full stop.
