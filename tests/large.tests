@@ -33,3 +33,24 @@ test "a long chain of two-part groups is one flat group" {
   expect explain(rule, numbered_fields(links), :sql)
     == :sentence("F0 is 1, {listed}, and f{links - 1} is 1.")
 }
+
+// This takes the parts one by one, since a list literal would copy them.
+fn alone(take part: Condition) -> List<Condition> {
+  var parts = List<Condition>()
+  parts.push(part)
+  parts
+}
+
+test "a chain is as quick when each link is inside a group of one" {
+  links = 15_000
+  var rule = equals("f0", 0)
+  for i in 1..links {
+    var parts = alone(:all_of(alone(rule)))
+    parts.push(equals("f0", i))
+    rule = :any_of(parts)
+  }
+
+  listed = List.filled_by(links - 1, i => "{i}").join(", ")
+  expect explain(rule, numbered_fields(1), :sql)
+    == :sentence("F0 is one of {listed}, or {links - 1}.")
+}
