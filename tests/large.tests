@@ -41,16 +41,32 @@ fn alone(take part: Condition) -> List<Condition> {
   parts
 }
 
-test "a chain is as quick when each link is inside a group of one" {
+// The ways to wrap a condition in groups of one and in negations, without changing its meaning.
+type Wrapper = all_of | any_of | both_groups | negations | negated_all_of | negated_any_of
+
+fn wrapped(take rule: Condition, wrapper: Wrapper) -> Condition {
+  match wrapper {
+    :all_of => :all_of(alone(rule))
+    :any_of => :any_of(alone(rule))
+    :both_groups => :any_of(alone(:all_of(alone(rule))))
+    :negations => :negated(:negated(rule))
+    :negated_all_of => :negated(:all_of(alone(:negated(rule))))
+    :negated_any_of => :negated(:any_of(alone(:negated(rule))))
+  }
+}
+
+test "a chain is as quick however each link is wrapped" {
+  (wrapper, is_any_of) = (each(Wrapper.all), each(true, false))
   links = 15_000
-  var rule = equals("f0", 0)
-  for i in 1..links {
-    var parts = alone(:all_of(alone(rule)))
-    parts.push(equals("f0", i))
-    rule = :any_of(parts)
+  var rule = Condition.field("f0", :one_of([]))
+  if not is_any_of { rule = :negated(rule) }
+  for i in 0..links {
+    var parts = alone(wrapped(rule, wrapper))
+    parts.push(if is_any_of { equals("f0", i) } else { :negated(equals("f0", i)) })
+    rule = if is_any_of { :any_of(parts) } else { :all_of(parts) }
   }
 
-  listed = List.filled_by(links - 1, i => "{i}").join(", ")
-  expect explain(rule, numbered_fields(1), :sql)
-    == :sentence("F0 is one of {listed}, or {links - 1}.")
+  listed = "{List.filled_by(links - 1, i => "{i}").join(", ")}, or {links - 1}"
+  start = if is_any_of { "F0 is one of" } else { "F0 is present, and is none of" }
+  expect explain(rule, numbered_fields(1), :sql) == :sentence("{start} {listed}.")
 }
