@@ -34,8 +34,8 @@ pub spec fn has_all(case: Case, fields: Set<Text>) -> Bool {
 }
 
 // Adds parts to a group, to describe the cases for which the condition has this answer. A nested
-// group with the same joiner adds to the same list. Otherwise a long chain of two-part groups, as a
-// fold builds, would be merged again at each level.
+// group with the same joiner, or with one part, adds to the same list. Otherwise a long chain of
+// two-part groups, as a fold builds, would be merged again at each level.
 fn add_parts(
   edit group: List<Simplified>,
   joiner: Joiner,
@@ -64,6 +64,8 @@ fn add_parts(
         )
       )
     }
+    :all_of([only]) | :any_of([only]) =>
+      add_parts(edit group, joiner, answer, only, logic, required)
     :all_of(parts) | :any_of(parts) => {
       own_joiner: Joiner = if (condition is :all_of(_)) == answer { :all_of } else { :any_of }
       var trees = if own_joiner == joiner { replace(edit group, []) } else { List<Simplified>() }
