@@ -15,7 +15,7 @@ const grouping_words: List<Text> = [
 ]
 
 pub fn form_of(field: Field, comparison: Comparison) -> Form {
-  claim if has_unmarked_joiner(field, comparison) { result is :loose }
+  claim (result is :loose) == has_unmarked_joiner(field, comparison)
   claim if result is not :loose {
     (result is :list) == (comparison is :one_of(_) | :none_of(_))
   }
@@ -68,8 +68,10 @@ fn has_value_first(template: Str) -> Bool {
 }
 
 fn has_loose_unit(field: Field) -> Bool {
-  field.kind is :number(unit)
-    and [unit.before, unit.after, unit.after_one else ""].any(words => could_group(words))
+  :number(unit) = field.kind else return false
+  could_group(unit.before)
+    or could_group(unit.after)
+    or (unit.after_one is some(words) and could_group(words))
 }
 
 // In "between 1 and 5", the "between" marks the "and".
