@@ -6,7 +6,7 @@
 pub module
 
 import ./logic/condition as conditions
-import ./logic/rebuild { rebuilt }
+import ./logic/rebuild { has_no_negation, rebuilt }
 import ./logic/simplify as simplifier { has_all, simplified }
 import ./logic/value
 import ./words/draft { Draft, drafted }
@@ -86,6 +86,7 @@ pub fn outline(condition: Condition, phrase_table: PhraseTable, logic: Logic) ->
 // Returns an equivalent condition that has no negation, and whose comparisons are merged.
 // `required` has the fields that are never missing.
 pub fn simplify(condition: Condition, logic: Logic, required: Set<Text> = Set()) -> Condition {
+  claim has_no_negation(result)
   claim every case: Case, any_logic: Logic {
     if has_all(case, required) {
       result.accepts(case, any_logic) == condition.accepts(case, logic)

@@ -10,6 +10,7 @@ import ./simplify { Simplified, has_all }
 // logic.
 pub fn rebuilt(tree: Simplified, required: Set<Text>) -> Condition {
   claim terminates
+  claim has_no_negation(result)
   claim every case: Case, logic: Logic {
     if has_all(case, required) { result.accepts(case, logic) == tree.holds(case) }
   }
@@ -23,6 +24,7 @@ pub fn rebuilt(tree: Simplified, required: Set<Text>) -> Condition {
 
 fn about(field: Str, predicate: Predicate) -> Condition {
   claim terminates
+  claim has_no_negation(result)
   claim every case: Case, logic: Logic {
     result.accepts(case, logic) == match case.get(field) {
       some(entry) => predicate.holds(entry)
@@ -40,5 +42,13 @@ fn grouped(joiner: Joiner, take parts: List<Condition>) -> Condition {
   match joiner {
     :all_of => :all_of(parts)
     :any_of => :any_of(parts)
+  }
+}
+
+pub spec fn has_no_negation(condition: Condition) -> Bool {
+  match condition {
+    :all_of(parts) | :any_of(parts) => parts.all(part => has_no_negation(part))
+    :negated(_) => false
+    :field(_, _) => true
   }
 }
