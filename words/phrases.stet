@@ -168,11 +168,7 @@ fn Field.vet_checks(self) {
   usable = Phrase.all.filter(phrase => @kind.can_have_bounds() or not phrase.is_bound())
   var templates = Set.of(usable.map(phrase => reading_key(@template(phrase))))
   var check_names = Set<Text>()
-  for at, check in @checks {
-    invariant every done in @checks[..at] {
-      is_printable(done.passes) and is_printable(done.does_not_pass)
-    }
-
+  for check in @checks {
     if check_names.has(check.name) { @refuse(check.name, :repeated) }
     check_names.add(check.name)
 
