@@ -1,14 +1,7 @@
 # Notes
 
 ## Open questions about the spec
-- **What does "not" do to a missing value?** The spec doesn't say, and applications differ. In most code, "not (age is at least 18)" accepts a missing age, and in SQL it doesn't. A wrong guess would misdescribe a rule, so the caller has to name its logic, and there's no default.
-- **When is a sentence unambiguous?** We take the cautious view that README.md gives, so a few conditions that a careful reader could follow as a sentence become outlines. Length alone never makes an outline.
-- **Is a bare "between 18 and 65" allowed?** It's the spec's example, but it doesn't say whether the bounds are included, which the spec also asks for. We write "between 18 and 65 inclusive".
-- **Should texts that only look alike be told apart?** "admin" with a Cyrillic а, or "José" with its accent typed separately, is shown like the usual spelling but doesn't equal it. Two apostrophes can look like a quote mark, too. That falls short of rules 1 and 3. Escaping these would garble honest text, so we don't.
-- **Who should find the joiners in an application's words?** We know only those that README.md lists. "Is given as well as checked" and "is blank/unknown" get into a sentence, which falls short of rule 3. No list could be complete, so the alternative is to let a table mark a phrase as loose.
-- **Should a very deep tree be refused?** We set no limit, so one can take minutes or panic, as README.md says under "Size". The alternative is a depth limit that the caller can change, and a new kind of `ConditionError`.
-- **Should every rule that matches nothing say so?** "Is lucky and is not lucky" is stated as it stands, which is accurate but easy to miss. Finding every such rule could take exponential time, though a check beside its own opposite would be cheap to find.
-- **May two labels differ only in case?** We refuse them as likely mistakes, which also refuses "Mb" beside "MB".
+There are none.
 
 ## Rules that must always hold
 1. What I read accepts exactly the cases that my rule accepts.
@@ -16,8 +9,15 @@
 3. I never have to guess how "and" and "or" are grouped, whatever the values and the phrases contain.
 4. I can always tell whether a bound itself is included.
 5. A rule that the phrase table can't describe is refused, and never described in part.
+6. The verdict on a case is always the rule's own.
+7. The reasons for a verdict are enough by themselves. Any case that fails the reasons for a rejection is rejected too, and any case that meets the reasons for an acceptance is accepted too.
+8. A rejection never lists a part that the case meets, and an acceptance never lists one that it fails. All that a group says about one field is one part.
+
+Rules 1 to 4 hold of the reasons too, taken as a rule of their own. Rules 1 and 3 have two limits, which README.md states: texts that only look alike, and joiners that we don't know.
 
 ## Other rules that a user would notice
+- Length alone never makes an outline. But the test for a sentence is cautious, so a few conditions that a careful reader could follow as one become outlines.
+- A range always says whether its ends are included, so it's "between 18 and 65 inclusive", and never a bare "between 18 and 65".
 - "Either A or B" also accepts a case where both are true.
 - A marked group says "is" once, as in "is either missing or 5", unless two of its parts would then begin with a value. So it's "either is 2027-03-01 or is 2027-06-01 at the earliest". The digits in a phrase such as "is 3 digits long" count as a value.
 - A group's fields come in order of first mention, and then its subgroups. For one field, "missing" or "present" comes first, then single values in ascending order, then ranges, then the application's checks. A sentence moves a marked group to the end.
@@ -25,11 +25,15 @@
 - A part is left out if merging shows that it's always true or always false, and it can't affect the answer. If the whole is, the text is "Every case matches" or "No case matches". An empty `all_of` is true, and an empty `any_of` is false.
 - Comparisons merge within a group. A condition that several subgroups share isn't factored out of them, and a subgroup about several fields isn't compared with what's outside it.
 - Numbers and dates aren't assumed to be whole steps apart, so "more than 17" never becomes "at least 18". A choice's list isn't assumed to be complete, so "not A" never becomes "B".
-- The application's checks are never merged with bounds or with each other, except that a repeated one is stated once.
+- The application's checks are never merged with bounds or with each other, except that a repeated one is stated once. So "is lucky and is not lucky" is stated as it stands, and not every rule that matches nothing says so.
 - A missing value isn't in an empty list, even in SQL, so `none_of([])` accepts it.
 - `simplify` has no phrase table, so it refuses nothing. It orders texts by their bytes, and numbers before dates before texts.
 - Numbers are never rounded, and have no separators for thousands. Dates are written as 2027-03-01. A check's numeric operand has no unit. A minus sign goes before the unit, as in "-$9.50", even if that's a word, as in "-level 1".
 - Inside a quoted text, double quote marks and their lookalikes, backslashes, line breaks, invisible characters and unusual spaces are escaped. Some scripts and emoji need zero-width joiners, non-joiners, variation selectors and the wide space, so those are left alone after anything but ASCII or a Latin, Greek or Cyrillic letter. In a label, only the quote marks and backslashes are escaped.
-- Words in the phrase table read alike if they differ only in case, in how much space is between them, or in characters that don't show, such as a soft hyphen. Such a character doesn't hide a joiner either, and nor do full-width letters.
+- Words in the phrase table read alike if they differ only in case, in how much space is between them, or in characters that don't show, such as a soft hyphen. So the labels "Mb" and "MB" are refused together. A character that doesn't show can't hide a joiner either, and nor do full-width letters.
 - The first letter is capitalized if it's a Latin one, unless the first word has capitals of its own, as "iPhone" does. So "β level" stays as it is, but "mg per dose" becomes "Mg per dose".
 - A sentence that ends with an abbreviation, such as "lbs.", gets no second full stop.
+- The reasons for a verdict start from the simplified rule. At every level they keep all the parts that the case fails if it was rejected, or meets if it was accepted. What's left is merged, worded and laid out as a rule of its own, so it states what the rule asks for, and never its opposite.
+- There's one fact for each field that the reasons mention, in the order of their text. It uses the field's phrase for being equal or missing, and writes the value as a rule does. A code with no label reads `has the unlisted code "DE"`.
+- Reasons that come to every case or to no case have no facts, and print as one line with the verdict.
+- A bad condition is refused whatever the case. Otherwise a case is refused for the first field in the condition as given that has a value of the wrong type, or is missing and can't be. Fields that the condition doesn't mention are ignored.
