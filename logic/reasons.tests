@@ -1,0 +1,51 @@
+import ./condition { Condition, Logic }
+import ./samples { draw_case, draw_condition }
+import ./simplify { simplified }
+import ./value { Value }
+
+fn at_least(field: Str, number: Int) -> Condition { :field(field, :at_least(Value.whole(number))) }
+
+fn tree_of(condition: Condition) -> Simplified { simplified(condition, :sql, Set()) }
+
+const adult = at_least("age", 18)
+const tall = at_least("height", 180)
+const good = at_least("score", 7)
+
+// Judges someone who is 30, is 150 tall and has no score.
+fn judgment_of(condition: Condition) -> Judgment {
+  case: Case = Map.of_pairs([
+    ("age", Entry { value: Value.whole(30) }),
+    ("height", Entry { value: Value.whole(150) }),
+  ])
+
+  judged(tree_of(condition), case)
+}
+
+test "a rejection keeps every part that the case fails" {
+  expect judgment_of(:all_of([tall, adult, good]))
+    == Judgment { is_met: false, reasons: tree_of(:all_of([tall, good])) }
+  expect judgment_of(:any_of([tall, good]))
+    == Judgment { is_met: false, reasons: tree_of(:any_of([tall, good])) }
+}
+
+test "an acceptance keeps every part that the case meets" {
+  unscored = Condition.field("score", :missing)
+  expect judgment_of(:any_of([adult, tall, unscored]))
+    == Judgment { is_met: true, reasons: tree_of(:any_of([adult, unscored])) }
+  expect judgment_of(:all_of([adult, unscored]))
+    == Judgment { is_met: true, reasons: tree_of(:all_of([adult, unscored])) }
+}
+
+test "what a group says about one field is kept whole" {
+  elderly = Condition.all_of([adult, at_least("age", 65), :negated(at_least("age", 99))])
+  expect judgment_of(elderly) == Judgment { is_met: false, reasons: tree_of(elderly) }
+}
+
+test "a case meets the tree just when the condition accepts it" (logic: Logic) {
+  condition = draw_condition(depth: 4, field_count: 3)
+  tree = simplified(condition, logic, Set())
+  for _ in 0..20 {
+    case = draw_case(Set())
+    expect judged(tree, case).is_met == condition.accepts(case, logic)
+  }
+}
