@@ -2,7 +2,7 @@
 
 import ./condition { Case, Check, Entry }
 import ./predicate { Predicate }
-import ./simplify { Clause, Simplified }
+import ./simplify { Clause, Simplified, regrouped }
 
 // The case meets every part of the reasons if it meets the tree, and otherwise it fails them all.
 pub data Judgment { is_met: Bool, reasons: Simplified }
@@ -11,10 +11,13 @@ pub data Judgment { is_met: Bool, reasons: Simplified }
 // for each of a rule's n checks would take n² steps.
 type Passed = Map<Text, Set<Check>>
 
-pub fn judged(take tree: Simplified, case: Case) -> Judgment {
+// `required` has the fields that are never missing.
+pub fn judged(take tree: Simplified, case: Case, required: Set<Text>) -> Judgment {
   var passed = Map<Text, Set<Check>>()
   for field, entry in case { passed[field] = Set.of(entry.passed) }
-  pruned(tree, case, passed)
+
+  Judgment { is_met, reasons } = pruned(tree, case, passed)
+  Judgment { is_met, reasons: regrouped(reasons, required) }
 }
 
 // Each group keeps the parts that have its own answer. Answers are passed up, since asking each

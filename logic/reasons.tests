@@ -18,7 +18,7 @@ fn judgment_of(condition: Condition) -> Judgment {
     ("height", Entry { value: Value.whole(150) }),
   ])
 
-  judged(tree_of(condition), case)
+  judged(tree_of(condition), case, Set())
 }
 
 test "a rejection keeps every part that the case fails" {
@@ -41,11 +41,31 @@ test "what a group says about one field is kept whole" {
   expect judgment_of(elderly) == Judgment { is_met: false, reasons: tree_of(elderly) }
 }
 
+test "a part that's left alone in its group merges with the group above" {
+  young = Condition.negated(at_least("age", 40))
+  expect judgment_of(:all_of([adult, :any_of([tall, young])]))
+    == Judgment { is_met: true, reasons: tree_of(:all_of([adult, young])) }
+}
+
+test "a subgroup that's left alone in its group joins the group above" {
+  (giant, fair) = (at_least("height", 200), at_least("score", 5))
+  expect judgment_of(:any_of([good, :all_of([adult, :any_of([giant, fair])])]))
+    == Judgment { is_met: false, reasons: tree_of(:any_of([fair, giant])) }
+}
+
+test "what's left can come to no case, though the simplified rule didn't" {
+  (child, elderly) = (Condition.negated(adult), at_least("age", 65))
+  ways_in = Condition.any_of([:all_of([elderly, :field("score", :missing)]), at_least("age", 70)])
+  rule = Condition.all_of([child, ways_in])
+  expect not tree_of(rule).is_constant(false)
+  expect judgment_of(rule) == Judgment { is_met: false, reasons: tree_of(:any_of([])) }
+}
+
 test "a case meets the tree just when the condition accepts it" (logic: Logic) {
   condition = draw_condition(depth: 4, field_count: 3)
   tree = simplified(condition, logic, Set())
   for _ in 0..20 {
     case = draw_case(Set())
-    expect judged(tree, case).is_met == condition.accepts(case, logic)
+    expect judged(tree, case, Set()).is_met == condition.accepts(case, logic)
   }
 }

@@ -144,6 +144,32 @@ fn settled(take clause: Clause, required: Set<Text>) -> Simplified {
   :leaf(clause)
 }
 
+// Merges a tree again, after some of its parts were dropped.
+pub fn regrouped(take tree: Simplified, required: Set<Text>) -> Simplified {
+  var parts = List<Simplified>()
+  add_regrouped(edit parts, :all_of, tree, required)
+  gathered(:all_of, parts, required)
+}
+
+// Like `add_parts`, this looks through a group that has the same joiner, or one part.
+fn add_regrouped(
+  edit group: List<Simplified>,
+  joiner: Joiner,
+  take tree: Simplified,
+  required: Set<Text>,
+) {
+  match take tree {
+    :leaf(clause) => group.push(:leaf(clause))
+    :group(own_joiner, parts) => if own_joiner == joiner or parts.size == 1 {
+      for part in take parts { add_regrouped(edit group, joiner, part, required) }
+    } else {
+      var trees = List<Simplified>()
+      for part in take parts { add_regrouped(edit trees, own_joiner, part, required) }
+      group.push(gathered(own_joiner, trees, required))
+    }
+  }
+}
+
 // Makes a group with one clause for each field, in order of first mention, and then its subgroups.
 fn gathered(joiner: Joiner, take trees: List<Simplified>, required: Set<Text>) -> Simplified {
   claim every case: Case {
