@@ -38,6 +38,15 @@ pub fn worded(field: Field, comparison: Comparison) -> Text {
   }
 }
 
+// Says what value a case has. Unlike a rule, a case may use a code that the choice doesn't list.
+pub fn worded_value(field: Field, value: Value) -> Text {
+  if field.kind is :choice(labels) and value is :text(code) and not labels.has(code) {
+    return "has the unlisted code {quoted(code)}"
+  }
+
+  worded(field, :equal(value))
+}
+
 pub fn template_for(field: Field, comparison: Comparison) -> Str {
   match comparison {
     :missing => field.template(:missing)
