@@ -1,19 +1,22 @@
 // Explains a tree of and, or and not conditions as a sentence or an outline.
 //
-// Make a `PhraseTable` once, and pass it to `explain` with each `Condition`. README.md has an
-// example.
+// Make a `PhraseTable` once, and pass it to `explain` with each `Condition`. `explain_case` says
+// why one case was accepted or rejected. README.md has examples.
 
 pub module
 
 import ./logic/condition as conditions
+import ./logic/reasons { judged }
 import ./logic/rebuild { has_no_negation, rebuilt }
 import ./logic/simplify as simplifier { has_all, simplified }
 import ./logic/value
-import ./words/draft { Draft, drafted }
+import ./words/case_vetting { vet_case }
+import ./words/draft { Draft, draft_of, drafted }
+import ./words/facts { facts_of }
 import ./words/outline as outlines { indented, outline_of }
 import ./words/phrases
 import ./words/sentence { sentence_of }
-import ./words/vetting { is_describable }
+import ./words/vetting { is_describable, vet }
 
 pub type Condition = conditions.Condition
 pub type Comparison = conditions.Comparison
@@ -32,11 +35,14 @@ pub type Unit = phrases.Unit
 pub type Phrase = phrases.Phrase
 pub type CheckPhrases = phrases.CheckPhrases
 pub type Line = outlines.Line
+pub type Fact = facts.Fact
 
 pub type TableError = phrases.TableError
 pub type TableFault = phrases.TableFault
 pub type ConditionError = vetting.ConditionError
 pub type ConditionFault = vetting.ConditionFault
+pub type CaseError = case_vetting.CaseError
+pub type CaseFault = case_vetting.CaseFault
 
 // Print it as it is, or match on it to draw an outline as nested lists.
 pub type Explanation = sentence(Text) | outline(List<Line>)
@@ -64,8 +70,11 @@ pub fn explain(condition: Condition, phrase_table: PhraseTable, logic: Logic) ->
     }
   }
 
-  words = drafted(condition, phrase_table, logic)
-  if sentence_of(words) is some(text) { :sentence(text) } else { :outline(outline_of(words)) }
+  laid_out(drafted(condition, phrase_table, logic))
+}
+
+fn laid_out(draft: Draft) -> Explanation {
+  if sentence_of(draft) is some(text) { :sentence(text) } else { :outline(outline_of(draft)) }
 }
 
 // Returns an outline even where a sentence would do, which suits a long condition.
@@ -94,4 +103,44 @@ pub fn simplify(condition: Condition, logic: Logic, required: Set<Text> = Set())
   }
 
   rebuilt(simplified(condition, logic, required), required)
+}
+
+pub type Verdict = accepted | rejected
+
+// The reasons are the parts of the rule that decided the case, and the facts are what the case has
+// for their fields. There are no facts if the reasons come to every case or to no case.
+pub data Decision { verdict: Verdict, reasons: Explanation, facts: List<Fact> }
+
+Decision is Shown {
+  fn text(self) -> Text {
+    opening = opening_line(@verdict, has_facts: not @facts.is_empty())
+    if @facts.is_empty() { return opening }
+    listed = @facts.map(fact => "- {fact.text}").join("\n")
+    "{opening}\n{@reasons}\nIn this case:\n{listed}"
+  }
+}
+
+table opening_line(verdict: Verdict, has_facts: Bool) -> Str {
+  :accepted | true  => "Accepted, because it meets this:"
+  :rejected | true  => "Rejected, because it does not meet this:"
+  :accepted | false => "Accepted, because every case matches."
+  :rejected | false => "Rejected, because no case matches."
+}
+
+// Says whether the condition accepts the case, and why. A bad condition is refused before the case
+// is looked at.
+pub fn explain_case(
+  condition: Condition,
+  phrase_table: PhraseTable,
+  logic: Logic,
+  case: Case,
+) -> Decision fails ConditionError | CaseError {
+  vet(condition, phrase_table)
+  required = vet_case(case, condition, phrase_table)
+  judgment = judged(simplified(condition, logic, required), case, required)
+  Decision {
+    verdict: if judgment.is_met { :accepted } else { :rejected },
+    reasons: laid_out(draft_of(judgment.reasons, phrase_table)),
+    facts: facts_of(judgment.reasons, case, phrase_table),
+  }
 }

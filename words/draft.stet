@@ -23,7 +23,8 @@ pub fn drafted(condition: Condition, phrase_table: PhraseTable, logic: Logic) ->
   draft_of(simplified(condition, logic, phrase_table.required_fields()), phrase_table)
 }
 
-fn draft_of(tree: Simplified, phrase_table: PhraseTable) -> Draft {
+// The tree has to come from a condition that has passed `vet`.
+pub fn draft_of(tree: Simplified, phrase_table: PhraseTable) -> Draft {
   claim result.states(tree, phrase_table)
 
   match tree {
