@@ -16,30 +16,37 @@ pub fn judged(take tree: Simplified, case: Case, required: Set<Text>) -> Judgmen
   var passed = Map<Text, Set<Check>>()
   for field, entry in case { passed[field] = Set.of(entry.passed) }
 
-  Judgment { is_met, reasons } = pruned(tree, case, passed)
-  Judgment { is_met, reasons: regrouped(reasons, required) }
+  is_met = prune(edit tree, case, passed)
+  Judgment { is_met, reasons: regrouped(tree, required) }
 }
 
-// Each group keeps the parts that have its own answer. Answers are passed up, since asking each
-// subtree for its answer would visit a leaf once for every level above it.
-fn pruned(take tree: Simplified, case: Case, passed: Passed) -> Judgment {
-  match take tree {
-    :leaf(clause) => Judgment { is_met: meets(clause, case, passed), reasons: :leaf(clause) }
+// Leaves each group with the parts that have its own answer, and returns whether the case meets the
+// tree. Answers are passed up, since asking each subtree for its answer would visit a leaf once for
+// every level above it. Working in place keeps the stack as small as reading the rule back does.
+fn prune(edit tree: Simplified, case: Case, passed: Passed) -> Bool {
+  match edit tree {
+    :leaf(clause) => meets(clause, case, passed)
     :group(joiner, parts) => {
-      var met = List<Simplified>(), failed = List<Simplified>()
-      for part in take parts {
-        Judgment { is_met, reasons } = pruned(part, case, passed)
-        if is_met { met.push(reasons) } else { failed.push(reasons) }
-      }
-
+      var answers = List<Bool>()
+      for edit part in parts { answers.push(prune(edit part, case, passed)) }
       is_met = match joiner {
-        :all_of => failed.is_empty()
-        :any_of => not met.is_empty()
+        :all_of => not answers.has(false)
+        :any_of => answers.has(true)
       }
 
-      Judgment { is_met, reasons: :group(joiner, if is_met { met } else { failed }) }
+      parts = with_answer(replace(edit parts, []), answers, is_met)
+      is_met
     }
   }
+}
+
+fn with_answer(take parts: List<Simplified>, answers: [Bool], wanted: Bool) -> List<Simplified> {
+  var kept = List<Simplified>()
+  for at, part in take parts {
+    if answers[at] == wanted { kept.push(part) }
+  }
+
+  kept
 }
 
 fn meets(clause: Clause, case: Case, passed: Passed) -> Bool {

@@ -147,7 +147,7 @@ fn settled(take clause: Clause, required: Set<Text>) -> Simplified {
 // Merges a tree again, after some of its parts were dropped.
 pub fn regrouped(take tree: Simplified, required: Set<Text>) -> Simplified {
   var parts = List<Simplified>()
-  add_regrouped(edit parts, :all_of, tree, required)
+  add_regrouped(edit parts, :all_of, [tree], required)
   gathered(:all_of, parts, required)
 }
 
@@ -155,17 +155,19 @@ pub fn regrouped(take tree: Simplified, required: Set<Text>) -> Simplified {
 fn add_regrouped(
   edit group: List<Simplified>,
   joiner: Joiner,
-  take tree: Simplified,
+  take trees: List<Simplified>,
   required: Set<Text>,
 ) {
-  match take tree {
-    :leaf(clause) => group.push(:leaf(clause))
-    :group(own_joiner, parts) => if own_joiner == joiner or parts.size == 1 {
-      for part in take parts { add_regrouped(edit group, joiner, part, required) }
-    } else {
-      var trees = List<Simplified>()
-      for part in take parts { add_regrouped(edit trees, own_joiner, part, required) }
-      group.push(gathered(own_joiner, trees, required))
+  for tree in take trees {
+    match take tree {
+      :group(own_joiner, parts) => if own_joiner == joiner or parts.size == 1 {
+        add_regrouped(edit group, joiner, parts, required)
+      } else {
+        var subgroup = List<Simplified>()
+        add_regrouped(edit subgroup, own_joiner, parts, required)
+        group.push(gathered(own_joiner, subgroup, required))
+      }
+      leaf => group.push(leaf)
     }
   }
 }
