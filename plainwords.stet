@@ -10,7 +10,7 @@ import ./logic/reasons { judged }
 import ./logic/rebuild { has_no_negation, rebuilt }
 import ./logic/simplify as simplifier { has_all, simplified }
 import ./logic/value
-import ./words/case_vetting { vet_case }
+import ./words/case_vetting { is_suitable, vet_case }
 import ./words/draft { Draft, draft_of, drafted }
 import ./words/facts { facts_of }
 import ./words/outline as outlines { indented, outline_of }
@@ -135,6 +135,10 @@ pub fn explain_case(
   logic: Logic,
   case: Case,
 ) -> Decision fails ConditionError | CaseError {
+  claim (fails ConditionError) == not is_describable(condition, phrase_table)
+  claim succeeds
+    == (is_describable(condition, phrase_table) and is_suitable(case, condition, phrase_table))
+
   vet(condition, phrase_table)
   required = vet_case(case, condition, phrase_table)
   judgment = judged(simplified(condition, logic, required), case, required)

@@ -2,7 +2,9 @@
 // condition as it was given, so that a field counts even in a part that would be simplified away.
 
 import ../logic/condition { Case, Condition }
-import ./phrases { Field, PhraseTable }
+import ../logic/simplify { has_all }
+import ../logic/value { Value }
+import ./phrases { Field, Kind, PhraseTable }
 
 pub data CaseError { field: Text, reason: CaseFault }
 
@@ -15,10 +17,45 @@ CaseError is Shown {
   fn text(self) -> Text { "in this case, {@field} {@reason.complaint}" }
 }
 
+// Whether the case could be decided, going by each field that the condition mentions.
+pub spec fn is_suitable(case: Case, condition: Condition, phrase_table: PhraseTable) -> Bool {
+  every name: Text {
+    if mentions(condition, name) and phrase_table.field(name) is some(field) {
+      match case.get(name) {
+        some(entry) => has_type_of(field.kind, entry.value)
+        none => field.can_be_missing
+      }
+    }
+  }
+}
+
+spec fn mentions(condition: Condition, name: Text) -> Bool {
+  match condition {
+    :all_of(parts) | :any_of(parts) => parts.any(part => mentions(part, name))
+    :negated(inner) => mentions(inner, name)
+    :field(own_name, _) => own_name == name
+  }
+}
+
+spec fn has_type_of(kind: Kind, value: Value) -> Bool {
+  match kind {
+    :number(_) => value is :number(_)
+    :date => value is :date(_)
+    :text | :choice(_) => value is :text(_)
+  }
+}
+
 // Returns the fields that the condition mentions and that can't be missing. The condition has to
 // have passed `vet`.
 pub fn vet_case(case: Case, condition: Condition, phrase_table: PhraseTable) -> Set<Text>
     fails CaseError {
+  claim succeeds == is_suitable(case, condition, phrase_table)
+  claim if succeeds {
+    every other: Case {
+      if is_suitable(other, condition, phrase_table) { has_all(other, result) }
+    }
+  }
+
   var mentioned = Set<Text>(), required = Set<Text>()
   add_fields(edit mentioned, condition)
   for name in mentioned {
@@ -32,6 +69,10 @@ pub fn vet_case(case: Case, condition: Condition, phrase_table: PhraseTable) -> 
 
 // Adds the condition's fields in order of first mention.
 fn add_fields(edit names: Set<Text>, condition: Condition) {
+  claim every name: Text {
+    names.has(name) == ((old names).has(name) or mentions(condition, name))
+  }
+
   match condition {
     :all_of(parts) | :any_of(parts) => for part in parts { add_fields(edit names, part) }
     :negated(inner) => add_fields(edit names, inner)
