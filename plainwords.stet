@@ -8,7 +8,7 @@ pub module
 import ./logic/condition as conditions
 import ./logic/reasons { judged }
 import ./logic/rebuild { has_no_negation, rebuilt }
-import ./logic/simplify as simplifier { has_all, simplified }
+import ./logic/simplify as simplifier { Simplified, has_all, simplified }
 import ./logic/value
 import ./words/case_vetting { is_suitable, vet_case }
 import ./words/draft { Draft, draft_of, drafted }
@@ -77,6 +77,13 @@ fn laid_out(draft: Draft) -> Explanation {
   if sentence_of(draft) is some(text) { :sentence(text) } else { :outline(outline_of(draft)) }
 }
 
+spec fn Explanation.is_layout_of(self, draft: Draft) -> Bool {
+  match self {
+    :sentence(text) => sentence_of(draft) == text
+    :outline(lines) => sentence_of(draft) is none and lines == outline_of(draft)
+  }
+}
+
 // Returns an outline even where a sentence would do, which suits a long condition.
 pub fn outline(condition: Condition, phrase_table: PhraseTable, logic: Logic) -> Explanation
     fails ConditionError {
@@ -138,6 +145,20 @@ pub fn explain_case(
   claim (fails ConditionError) == not is_describable(condition, phrase_table)
   claim succeeds
     == (is_describable(condition, phrase_table) and is_suitable(case, condition, phrase_table))
+
+  spec is_accepted = condition.accepts(case, logic)
+  claim if succeeds { (result.verdict is :accepted) == is_accepted }
+  claim if succeeds {
+    any tree: Simplified, draft: Draft {
+      result.reasons.is_layout_of(draft)
+        and draft.states(tree, phrase_table)
+        and every other: Case {
+          if is_suitable(other, condition, phrase_table) and tree.holds(other) == is_accepted {
+            condition.accepts(other, logic) == is_accepted
+          }
+        }
+    }
+  }
 
   vet(condition, phrase_table)
   required = vet_case(case, condition, phrase_table)

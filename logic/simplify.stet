@@ -146,6 +146,10 @@ fn settled(take clause: Clause, required: Set<Text>) -> Simplified {
 
 // Merges a tree again, after some of its parts were dropped.
 pub fn regrouped(take tree: Simplified, required: Set<Text>) -> Simplified {
+  claim every case: Case {
+    if has_all(case, required) { result.holds(case) == (old tree).holds(case) }
+  }
+
   var parts = List<Simplified>()
   add_regrouped(edit parts, :all_of, [tree], required)
   gathered(:all_of, parts, required)
@@ -158,9 +162,27 @@ fn add_regrouped(
   take trees: List<Simplified>,
   required: Set<Text>,
 ) {
-  for tree in take trees {
+  claim terminates
+  claim every case: Case {
+    if has_all(case, required) {
+      group_holds(joiner, group, case)
+        == joiner.apply(group_holds(joiner, old group, case), group_holds(joiner, old trees, case))
+    }
+  }
+
+  for at, tree in take trees {
+    invariant every case: Case {
+      if has_all(case, required) {
+        group_holds(joiner, group, case) == joiner.apply(
+          group_holds(joiner, old group, case),
+          group_holds(joiner, (old trees)[..at], case),
+        )
+      }
+    }
+
     match take tree {
       :group(own_joiner, parts) => if own_joiner == joiner or parts.size == 1 {
+        // allow(deep-input): it's no deeper than the tree that the caller built.
         add_regrouped(edit group, joiner, parts, required)
       } else {
         var subgroup = List<Simplified>()

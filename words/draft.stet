@@ -69,7 +69,7 @@ spec fn has_required_fields(case: Case, phrase_table: PhraseTable) -> Bool {
 }
 
 // Whether the draft has the tree's groups, and puts each clause into words under its own subject.
-spec fn Draft.states(self, tree: Simplified, phrase_table: PhraseTable) -> Bool {
+pub spec fn Draft.states(self, tree: Simplified, phrase_table: PhraseTable) -> Bool {
   match self {
     :group(joiner, drafts) => tree is :group(own_joiner, parts)
       and own_joiner == joiner
