@@ -152,6 +152,7 @@ pub fn explain_case(
     any tree: Simplified, draft: Draft {
       result.reasons.is_layout_of(draft)
         and draft.states(tree, phrase_table)
+        and tree.is_unanimous(case, is_accepted)
         and every other: Case {
           if is_suitable(other, condition, phrase_table) and tree.holds(other) == is_accepted {
             condition.accepts(other, logic) == is_accepted

@@ -25,6 +25,7 @@ spec fn has_checks_of(checks: Set<Check>, entry: Entry) -> Bool {
 // `required` has the fields that are never missing.
 pub fn judged(take tree: Simplified, case: Case, required: Set<Text>) -> Judgment {
   claim result.is_met == (old tree).holds(case)
+  claim if has_all(case, required) { result.reasons.is_unanimous(case, result.is_met) }
   claim every other: Case {
     if has_all(other, required) and result.reasons.holds(other) == result.is_met {
       (old tree).holds(other) == result.is_met
@@ -45,6 +46,7 @@ fn prune(edit tree: Simplified, case: Case, passed: Passed) -> Bool {
   proved require lists_checks_of(passed, case)
   claim terminates
   claim result == (old tree).holds(case)
+  claim tree.is_unanimous(case, result)
   claim every other: Case {
     if tree.holds(other) == result { (old tree).holds(other) == result }
   }
@@ -57,7 +59,10 @@ fn prune(edit tree: Simplified, case: Case, passed: Passed) -> Bool {
       prove every other: Case { (old tree).holds(other) == group_holds(joiner, whole, other) }
       for at, edit part in parts {
         invariant answers.size == at and parts.size == whole.size and parts[at..] == whole[at..]
-        invariant every i in 0..at { answers[i] == whole[i].holds(case) }
+        invariant every i in 0..at {
+          answers[i] == whole[i].holds(case) and parts[i].is_unanimous(case, answers[i])
+        }
+
         invariant every i in 0..at {
           every other: Case {
             if parts[i].holds(other) == answers[i] { whole[i].holds(other) == answers[i] }

@@ -3,7 +3,7 @@
 import ./condition { Case, Comparison, Condition, Entry, Logic }
 import ./joiner { Joiner }
 import ./predicate { Predicate, merged }
-import ./tree { Test, Tree, flattened, group_holds }
+import ./tree { Test, Tree, are_unanimous, flattened, group_holds }
 
 // All that a group says about one field. A missing value is settled here, so the predicate is only
 // about values that are present, and it can be negated and merged by ordinary logic.
@@ -134,6 +134,8 @@ fn settled(take clause: Clause, required: Set<Text>) -> Simplified {
     if has_all(case, required) { result.holds(case) == (old clause).is_true_of(case) }
   }
 
+  claim every case: Case { result.is_unanimous(case, result.holds(case)) }
+
   for answer in [true, false] {
     if clause.predicate.is_constant(answer)
         and (clause.accepts_missing == answer or required.has(clause.field)) {
@@ -148,6 +150,12 @@ fn settled(take clause: Clause, required: Set<Text>) -> Simplified {
 pub fn regrouped(take tree: Simplified, required: Set<Text>) -> Simplified {
   claim every case: Case {
     if has_all(case, required) { result.holds(case) == (old tree).holds(case) }
+  }
+
+  claim every case: Case, answer: Bool {
+    if has_all(case, required) and (old tree).is_unanimous(case, answer) {
+      result.is_unanimous(case, answer)
+    }
   }
 
   var parts = List<Simplified>()
@@ -170,7 +178,23 @@ fn add_regrouped(
     }
   }
 
+  claim every case: Case, answer: Bool {
+    if has_all(case, required)
+        and are_unanimous(old group, case, answer)
+        and are_unanimous(old trees, case, answer) {
+      are_unanimous(group, case, answer)
+    }
+  }
+
   for at, tree in take trees {
+    invariant every case: Case, answer: Bool {
+      if has_all(case, required)
+          and are_unanimous(old group, case, answer)
+          and are_unanimous(old trees, case, answer) {
+        are_unanimous(group, case, answer)
+      }
+    }
+
     invariant every case: Case {
       if has_all(case, required) {
         group_holds(joiner, group, case) == joiner.apply(
@@ -200,6 +224,14 @@ fn gathered(joiner: Joiner, take trees: List<Simplified>, required: Set<Text>) -
     if has_all(case, required) { result.holds(case) == group_holds(joiner, old trees, case) }
   }
 
+  claim every case: Case, answer: Bool {
+    if has_all(case, required)
+        and are_unanimous(old trees, case, answer)
+        and group_holds(joiner, old trees, case) == answer {
+      result.is_unanimous(case, answer)
+    }
+  }
+
   var clauses = List<Clause>(), subgroups = List<Simplified>()
   flat = flattened(joiner, trees)
   spec all = flat
@@ -207,6 +239,13 @@ fn gathered(joiner: Joiner, take trees: List<Simplified>, required: Set<Text>) -
     invariant every case: Case {
       group_holds(joiner, all[..at], case)
         == joiner.apply(clauses_hold(joiner, clauses, case), group_holds(joiner, subgroups, case))
+    }
+
+    invariant every case: Case, answer: Bool {
+      if are_unanimous(all, case, answer) {
+        clauses.all(clause => clause.is_true_of(case) == answer)
+          and are_unanimous(subgroups, case, answer)
+      }
     }
 
     match take tree {
@@ -225,6 +264,12 @@ fn merged_by_field(joiner: Joiner, clauses: [Clause], required: Set<Text>) -> Li
     }
   }
 
+  claim every case: Case, answer: Bool {
+    if has_all(case, required) and clauses.all(clause => clause.is_true_of(case) == answer) {
+      are_unanimous(result, case, answer)
+    }
+  }
+
   groups = clauses.group_by(clause => clause.field).entry_list()
   prove every clause in clauses {
     any group in groups { group.value.has(clause) }
@@ -239,6 +284,15 @@ fn merged_by_field(joiner: Joiner, clauses: [Clause], required: Set<Text>) -> Li
     every case: Case {
       if has_all(case, required) {
         parts[i].holds(case) == clauses_hold(joiner, groups[i].value, case)
+      }
+    }
+  }
+
+  prove every group in groups { group.value.size > 0 and clauses.has(group.value[0]) }
+  prove every i in 0..groups.size {
+    every case: Case, answer: Bool {
+      if has_all(case, required) and clauses.all(clause => clause.is_true_of(case) == answer) {
+        parts[i].is_unanimous(case, answer)
       }
     }
   }

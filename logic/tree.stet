@@ -28,6 +28,22 @@ pub spec fn group_holds<Leaf: Test>(
   }
 }
 
+// Whether the tree has this answer, and so does each of its parts, at every level.
+pub spec fn Tree.is_unanimous(self, input: Leaf.Input, answer: Bool) -> Bool {
+  @holds(input) == answer and match self {
+    :leaf(_) => true
+    :group(_, parts) => parts.all(part => part.is_unanimous(input, answer))
+  }
+}
+
+pub spec fn are_unanimous<Leaf: Test>(
+  trees: [Tree<Leaf>],
+  input: Leaf.Input,
+  answer: Bool,
+) -> Bool {
+  trees.all(tree => tree.is_unanimous(input, answer))
+}
+
 // An empty group is the tree that always gives one answer.
 pub fn Tree.constant(answer: Bool) -> Tree<Leaf> {
   :group(if answer { :all_of } else { :any_of }, [])
@@ -41,6 +57,10 @@ pub fn Tree.is_constant(self, answer: Bool) -> Bool {
 pub fn flattened<Leaf: Test>(joiner: Joiner, take trees: List<Tree<Leaf>>) -> List<Tree<Leaf>> {
   claim every input: Leaf.Input {
     group_holds(joiner, result, input) == group_holds(joiner, old trees, input)
+  }
+
+  claim every input: Leaf.Input, answer: Bool {
+    if are_unanimous(old trees, input, answer) { are_unanimous(result, input, answer) }
   }
 
   var flat = List<Tree<Leaf>>()
@@ -57,6 +77,11 @@ pub fn flattened<Leaf: Test>(joiner: Joiner, take trees: List<Tree<Leaf>>) -> Li
 // Makes a group, without needless nesting or a constant among its parts.
 pub fn Tree.joined(joiner: Joiner, take trees: List<Tree<Leaf>>) -> Tree<Leaf> {
   claim every input: Leaf.Input { result.holds(input) == group_holds(joiner, old trees, input) }
+  claim every input: Leaf.Input {
+    if are_unanimous(old trees, input, result.holds(input)) {
+      result.is_unanimous(input, result.holds(input))
+    }
+  }
 
   var parts = flattened(joiner, trees)
   settled = not joiner.neutral()
