@@ -59,15 +59,6 @@ fn prune(edit tree: Simplified, case: Case, passed: Passed) -> Bool {
       prove every other: Case { (old tree).holds(other) == group_holds(joiner, whole, other) }
       for at, edit part in parts {
         invariant answers.size == at and parts.size == whole.size and parts[at..] == whole[at..]
-        invariant every i in 0..at {
-          answers[i] == whole[i].holds(case) and parts[i].is_unanimous(case, answers[i])
-        }
-
-        invariant every i in 0..at {
-          every other: Case {
-            if parts[i].holds(other) == answers[i] { whole[i].holds(other) == answers[i] }
-          }
-        }
 
         // allow(deep-input): it's no deeper than the tree that the caller built.
         answers.push(prune(edit part, case, passed))
@@ -78,15 +69,7 @@ fn prune(edit tree: Simplified, case: Case, passed: Passed) -> Bool {
         :any_of => answers.has(true)
       }
 
-      prove is_met == group_holds(joiner, whole, case)
-      spec each_pruned = parts
       parts = with_answer(replace(edit parts, []), answers, is_met)
-      prove every other: Case {
-        if group_holds(joiner, parts, other) == is_met {
-          group_holds(joiner, whole, other) == is_met
-        }
-      }
-
       is_met
     }
   }

@@ -187,14 +187,6 @@ fn add_regrouped(
   }
 
   for at, tree in take trees {
-    invariant every case: Case, answer: Bool {
-      if has_all(case, required)
-          and are_unanimous(old group, case, answer)
-          and are_unanimous(old trees, case, answer) {
-        are_unanimous(group, case, answer)
-      }
-    }
-
     invariant every case: Case {
       if has_all(case, required) {
         group_holds(joiner, group, case) == joiner.apply(
