@@ -1,7 +1,7 @@
 # Notes
 
 ## Open questions about the spec
-There are none.
+- **Must `explain_case` keep up with `explain` even when its reasons are slow to merge?** It should take only a few times as long as reading the rule back, but the reasons are merged as a rule of their own, and "and" and "or" that alternate deeply on one field are slow, which is a settled limit. Dropping the other fields from a deep rule can leave just that. We let the limit stand, as README.md says under "Size". The alternative is to rewrite the merging that `explain` and `simplify` use too.
 
 ## Rules that must always hold
 1. What I read accepts exactly the cases that my rule accepts.
