@@ -1,7 +1,7 @@
 # Notes
 
 ## Open questions about the spec
-- **Must `explain_case` keep up with `explain` even when its reasons are slow to merge?** It should take only a few times as long as reading the rule back, but the reasons are merged as a rule of their own, and "and" and "or" that alternate deeply on one field are slow, which is a settled limit. Dropping the other fields from a deep rule can leave just that. We let the limit stand, as README.md says under "Size". The alternative is to rewrite the merging that `explain` and `simplify` use too.
+- **Is it right that a few labels keep their quote marks, though their field prefers plain ones?** Without them, `Status is missing` or `one of Spain or Trinidad and Tobago` would break rules 1 to 3, which outrank the preference. So we quote just those labels, and the field's others stay plain. Such a label is quoted wherever it's shown, even in `Country is "Trinidad and Tobago"`, since a label such as "employed or retired" misleads even alone, and we can't tell the two sorts apart. The alternative is to refuse the table, so that its author rewords the label.
 
 ## Rules that must always hold
 1. What I read accepts exactly the cases that my rule accepts.
@@ -12,6 +12,8 @@
 6. The verdict on a case is always the rule's own.
 7. The reasons for a verdict are enough by themselves. Any case that fails the reasons for a rejection is rejected too, and any case that meets the reasons for an acceptance is accepted too.
 8. A rejection never lists a part that the case meets, and an acceptance never lists one that it fails. All that a group says about one field is one part.
+9. Plain labels never change a verdict.
+10. Only a field that asks for plain labels gets them. Asking changes nothing but the quoting of that field's labels, and never whether a table is accepted.
 
 Rules 1 to 4 hold of the reasons too, taken as a rule of their own. Rules 1 and 3 have two limits, which README.md states: texts that only look alike, and joiners that we don't know.
 
@@ -29,7 +31,9 @@ Rules 1 to 4 hold of the reasons too, taken as a rule of their own. Rules 1 and 
 - A missing value isn't in an empty list, even in SQL, so `none_of([])` accepts it.
 - `simplify` has no phrase table, so it refuses nothing. It orders texts by their bytes, and numbers before dates before texts.
 - Numbers are never rounded, and have no separators for thousands. Dates are written as 2027-03-01. A check's numeric operand has no unit. A minus sign goes before the unit, as in "-$9.50", even if that's a word, as in "-level 1".
-- Inside a quoted text, double quote marks and their lookalikes, backslashes, line breaks, invisible characters and unusual spaces are escaped. Some scripts and emoji need zero-width joiners, non-joiners, variation selectors and the wide space, so those are left alone after anything but ASCII or a Latin, Greek or Cyrillic letter. In a label, only the quote marks and backslashes are escaped.
+- Inside a quoted text, double quote marks and their lookalikes, backslashes, line breaks, invisible characters and unusual spaces are escaped. Some scripts and emoji need zero-width joiners, non-joiners, variation selectors and the wide space, so those are left alone after anything but ASCII or a Latin, Greek or Cyrillic letter. In a quoted label, only the quote marks and backslashes are escaped.
+- A plain label is spelled just as the table spells it, with nothing escaped. A field that isn't a choice may prefer plain labels, to no effect.
+- A label that could be misread keeps its quote marks: one that has a joiner, or that could pass for a phrase, a statement about a field or another value. It doesn't make an outline.
 - Words in the phrase table read alike if they differ only in case, in how much space is between them, or in characters that don't show, such as a soft hyphen. So the labels "Mb" and "MB" are refused together. A character that doesn't show can't hide a joiner either, and nor do full-width letters.
 - The first letter is capitalized if it's a Latin one, unless the first word has capitals of its own, as "iPhone" does. So "β level" stays as it is, but "mg per dose" becomes "Mg per dose".
 - A sentence that ends with an abbreviation, such as "lbs.", gets no second full stop.
