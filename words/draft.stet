@@ -32,17 +32,17 @@ pub fn draft_of(tree: Simplified, phrase_table: PhraseTable) -> Draft {
     :leaf(clause) => {
       field = phrase_table.field(clause.field) else panic("the field was vetted")
       predicate = if field.can_be_missing { spelled_out(clause) } else { clause.predicate }
-      :about(field.subject, phrases_of(predicate, field))
+      :about(field.subject, phrases_of(predicate, field, phrase_table.plain_codes(clause.field)))
     }
   }
 }
 
-fn phrases_of(predicate: Predicate, field: Field) -> Draft {
-  claim result.is_wording_of(predicate, field)
+fn phrases_of(predicate: Predicate, field: Field, plain_codes: Set<Text>) -> Draft {
+  claim result.is_wording_of(predicate, field, plain_codes)
 
   match predicate {
-    :group(joiner, parts) => :group(joiner, parts.map(part => phrases_of(part, field)))
-    :leaf(comparison) => :phrase(worded(field, comparison), form_of(field, comparison))
+    :group(joiner, parts) => :group(joiner, parts.map(part => phrases_of(part, field, plain_codes)))
+    :leaf(comparison) => :phrase(worded(field, comparison, plain_codes), form_of(field, comparison))
   }
 }
 
@@ -79,7 +79,8 @@ pub spec fn Draft.states(self, tree: Simplified, phrase_table: PhraseTable) -> B
       and phrase_table.field(clause.field) is some(field)
       and subject == field.subject
       and any said: Predicate {
-        inner.is_wording_of(said, field) and reads_as(said, clause, field)
+        inner.is_wording_of(said, field, phrase_table.plain_codes(clause.field))
+          and reads_as(said, clause, field)
       }
     :phrase(_, _) => false
   }
@@ -97,16 +98,21 @@ spec fn reads_as(said: Predicate, clause: Clause, field: Field) -> Bool {
     }
 }
 
-spec fn Draft.is_wording_of(self, predicate: Predicate, field: Field) -> Bool {
+spec fn Draft.is_wording_of(
+  self,
+  predicate: Predicate,
+  field: Field,
+  plain_codes: Set<Text>,
+) -> Bool {
   match self {
     :group(joiner, drafts) => predicate is :group(own_joiner, parts)
       and own_joiner == joiner
       and drafts.size == parts.size
-      and every i in 0..drafts.size { drafts[i].is_wording_of(parts[i], field) }
+      and every i in 0..drafts.size { drafts[i].is_wording_of(parts[i], field, plain_codes) }
     :phrase(words, form) => predicate is :leaf(comparison)
-      and worded(field, comparison) returns _
+      and worded(field, comparison, plain_codes) returns _
       and form_of(field, comparison) returns _
-      and words == worded(field, comparison)
+      and words == worded(field, comparison, plain_codes)
       and form == form_of(field, comparison)
     :about(_, _) => false
   }

@@ -27,7 +27,7 @@ fn add_fields(edit names: Set<Text>, tree: Simplified) {
 fn fact_about(name: Str, case: Case, phrase_table: PhraseTable) -> Fact {
   field = phrase_table.field(name) else panic("the field was vetted")
   words = match case.get(name) {
-    some(entry) => worded_value(field, entry.value)
+    some(entry) => worded_value(field, entry.value, phrase_table.plain_codes(name))
     none => worded(field, :missing)
   }
 

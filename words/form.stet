@@ -82,7 +82,7 @@ fn without_range_joiner(template: Str) -> Text {
 }
 
 // A joiner still counts if it has a soft hyphen inside it, or is typed in full-width letters.
-fn could_group(words: Str) -> Bool {
+pub fn could_group(words: Str) -> Bool {
   has_joiner(words) or (not words.bytes.is_ascii() and has_joiner(unicode.nfkc(visible(words))))
 }
 

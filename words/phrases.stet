@@ -1,6 +1,7 @@
 // The phrase table: what the application calls its fields, and how it words each comparison.
 
 import unicode
+import ./labels { plain_codes_of }
 
 pub const value_slot = "<value>"
 pub const values_slot = "<values>"
@@ -61,6 +62,7 @@ pub data Field {
   can_be_missing: Bool = true,
   phrases: Map<Phrase, Text> = Map(),
   checks: List<CheckPhrases> = [],
+  prefers_plain_labels: Bool = false,  // A label that could be misread is quoted even so.
 }
 
 pub fn Field.template(self, phrase: Phrase) -> Str {
@@ -88,7 +90,7 @@ TableError is Shown {
 }
 
 // Only `new` makes one, so each table has passed its checks.
-pub type PhraseTable { fields: Map<Text, Field> }
+pub type PhraseTable { fields: Map<Text, Field>, plain_codes_by_name: Map<Text, Set<Text>> }
   claim every name, field in @fields { field.name == name and field.is_legible() }
   claim have_distinct_subjects(@fields)
 
@@ -121,10 +123,17 @@ pub fn PhraseTable.new(fields: [Field], phrases: Map<Phrase, Text> = Map()) -> P
     by_name[field.name] = field
   }
 
-  PhraseTable { fields: by_name }
+  PhraseTable { plain_codes_by_name: plain_codes_of(by_name), fields: by_name }
 }
 
 pub fn PhraseTable.field(self, name: Str) -> read Field? { @fields.get(name) }
+
+const no_codes = Set<Text>()
+
+// The codes whose labels go without quote marks.
+internal fn PhraseTable.plain_codes(self, name: Str) -> read Set<Text> {
+  @plain_codes_by_name.get(name) else no_codes
+}
 
 pub fn PhraseTable.required_fields(self) -> Set<Text> {
   claim every name: Text {
@@ -270,6 +279,7 @@ pub spec fn Field.describes_as(self, other: Field) -> Bool {
     and identical(@kind, other.kind)
     and @can_be_missing == other.can_be_missing
     and @checks == other.checks
+    and @prefers_plain_labels == other.prefers_plain_labels
 }
 
 // Whether each of the field's words stays on one line, and its phrases show their values and can be

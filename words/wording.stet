@@ -7,8 +7,8 @@ import ./phrases {
   Field, Phrase, PhraseTable, Unit, high_slot, low_slot, read_alike, value_slot, values_slot,
 }
 
-// The comparison has to have passed `vet`.
-pub fn worded(field: Field, comparison: Comparison) -> Text {
+// The comparison has to have passed `vet`. A label is quoted unless its code is in `plain_codes`.
+pub fn worded(field: Field, comparison: Comparison, plain_codes: Set<Text> = Set()) -> Text {
   template = template_for(field, comparison)
   match comparison {
     :missing | :present => template
@@ -18,33 +18,36 @@ pub fn worded(field: Field, comparison: Comparison) -> Text {
         | :at_most(value)
         | :more_than(value)
         | :at_least(value) => {
-      template.replace(value_slot, shown(field, value))
+      template.replace(value_slot, shown(field, value, plain_codes))
     }
     :one_of(values) | :none_of(values) => {
-      template.replace(values_slot, series(values.map(value => shown(field, value)), "or"))
+      template.replace(
+        values_slot,
+        series(values.map(value => shown(field, value, plain_codes)), "or"),
+      )
     }
     :between(low, high) => {
       // Splitting first keeps a placeholder from being found in what was put in for the other.
       pieces = template.split_text(low_slot)
-        .map(piece => piece.replace(high_slot, shown(field, high.value)))
-      pieces.join(shown(field, low.value))
+        .map(piece => piece.replace(high_slot, shown(field, high.value, plain_codes)))
+      pieces.join(shown(field, low.value, plain_codes))
     }
     :passes(check) | :does_not_pass(check) => match check.operand {
       // An operand needn't be in the field's unit, as in "has <value> digits".
       some(:number(number)) => template.replace(value_slot, number.digits())
-      some(operand) => template.replace(value_slot, shown(field, operand))
+      some(operand) => template.replace(value_slot, shown(field, operand, plain_codes))
       none => template
     }
   }
 }
 
 // Says what value a case has. Unlike a rule, a case may use a code that the choice doesn't list.
-pub fn worded_value(field: Field, value: Value) -> Text {
+pub fn worded_value(field: Field, value: Value, plain_codes: Set<Text>) -> Text {
   if field.kind is :choice(labels) and value is :text(code) and not labels.has(code) {
     return "has the unlisted code {quoted(code)}"
   }
 
-  worded(field, :equal(value))
+  worded(field, :equal(value), plain_codes)
 }
 
 pub fn template_for(field: Field, comparison: Comparison) -> Str {
@@ -106,13 +109,15 @@ pub fn series(items: [Text], conjunction: Str) -> Text {
   "{items[..items.size - 1].join(", ")}, {conjunction} {items[items.size - 1]}"
 }
 
-fn shown(field: Field, value: Value) -> Text {
+fn shown(field: Field, value: Value, plain_codes: Set<Text>) -> Text {
   match (value, field.kind) {
     (:number(number), :number(unit)) => with_unit(number, unit)
     (:number(number), _) => number.digits()
     (:date(date), _) => "{date}"
-    (:text(code), :choice(labels)) =>
-      quoted_label(labels.get(code) else panic("the choice was vetted"))
+    (:text(code), :choice(labels)) => {
+      label = labels.get(code) else panic("the choice was vetted")
+      if plain_codes.has(code) { label } else { quoted_label(label) }
+    }
     (:text(text), _) => quoted(text)
   }
 }

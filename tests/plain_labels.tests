@@ -1,0 +1,135 @@
+// Uses choices that prefer plain labels, as an application would.
+
+import plainwords {
+  Case, Check, CheckPhrases, Condition, Entry, Field, PhraseTable, Unit, Value, explain,
+  explain_case, outline,
+}
+
+fn choice(name: Str, labels: List<(Text, Text)>) -> Field {
+  Field { name, subject: name, kind: :choice(Map.of_pairs(labels)), prefers_plain_labels: true }
+}
+
+const employment = Field {
+  ..choice("employment", [("E", "employed"), ("R", "retired"), ("S", "self-employed")]),
+  can_be_missing: false,
+}
+
+const country = Field {
+  ..choice("country", [("ES", "Spain"), ("FR", "France"), ("NZ", "New Zealand")]),
+  checks: [
+    CheckPhrases {
+      name: "borders",
+      passes: "borders <value>",
+      does_not_pass: "does not border <value>",
+    },
+  ],
+}
+
+fn phrases() -> PhraseTable {
+  plans = Map<Text, Text>.of_pairs([("B", "Basic"), ("G", "Gold")])
+  PhraseTable([
+    Field { name: "age", subject: "age", kind: :number(Unit {}) },
+    Field { name: "city", subject: "city", kind: :text },
+    employment,
+    country,
+    Field { name: "plan", subject: "plan", kind: :choice(plans) },
+  ])
+}
+
+const adult = Condition.field("age", :at_least(Value.whole(18)))
+
+fn equals(name: Str, code: Str) -> Condition { :field(name, :equal(:text(code))) }
+
+fn one_of(name: Str, codes: List<Text>) -> Condition {
+  :field(name, :one_of(codes.map(code => Value.text(code))))
+}
+
+fn borders(operand: Value) -> Condition {
+  :field("country", :passes(Check { name: "borders", operand }))
+}
+
+fn case_of(codes: List<(Text, Text)>) -> Case {
+  Map.of(codes, ((name, code)) => (name, Entry { value: :text(code) }))
+}
+
+fn say(rule: Condition, phrase_table: PhraseTable = phrases()) -> Text {
+  "{explain(rule, phrase_table, :two_valued)}"
+}
+
+test "a plain label reads as the application's other words do" {
+  expect say(:all_of([adult, equals("employment", "S")]))
+    == "Age is at least 18 and employment is self-employed."
+}
+
+test "plain labels are listed in the order of their codes" {
+  expect say(one_of("country", ["NZ", "FR", "ES"]))
+    == "Country is one of Spain, France, or New Zealand."
+}
+
+test "a denied label still says what happens to a missing value" {
+  rule = Condition.negated(equals("country", "FR"))
+  expect explain(rule, phrases(), :two_valued) == :sentence("Country is missing or is not France.")
+  expect explain(rule, phrases(), :sql) == :sentence("Country is present and is not France.")
+}
+
+test "a text is still quoted, and so is the label of a field that doesn't ask" {
+  expect say(:all_of([equals("country", "FR"), equals("plan", "G"), equals("city", "Paris")]))
+    == `Country is France, plan is "Gold", and city is "Paris".`
+}
+
+test "labels are plain in an outline, and as the operand of a check" {
+  rule = Condition.any_of([
+    :all_of([one_of("employment", ["R", "E"]), adult]),
+    :all_of([equals("employment", "S"), borders(:text("ES"))]),
+  ])
+
+  expect outline(rule, phrases(), :two_valued) == explain(rule, phrases(), :two_valued)
+  expect say(rule) == """
+    At least one of these is true:
+    - all of these are true:
+      - employment is one of employed or retired
+      - age is at least 18
+    - all of these are true:
+      - employment is self-employed
+      - country borders Spain
+    """
+}
+
+test "labels are plain in reasons and facts, but an unlisted code is quoted" {
+  rule = Condition.all_of([one_of("employment", ["E", "S"]), equals("country", "FR")])
+  case = case_of([("employment", "R"), ("country", "DE")])
+  expect "{explain_case(rule, phrases(), :two_valued, case)}" == """
+    Rejected, because it does not meet this:
+    Employment is one of employed or self-employed, and country is France.
+    In this case:
+    - employment is retired
+    - country has the unlisted code "DE"
+    """
+}
+
+test "the preference does nothing for a text" {
+  city = Field { name: "city", subject: "city", kind: :text, prefers_plain_labels: true }
+  expect say(equals("city", "Paris"), PhraseTable([city])) == `City is "Paris".`
+}
+
+test "a plain label is spelled as the table spells it" {
+  label = each("iPhone", "USA", `A\B`, "10\u{a0}kg", "<value>", "<values>", "Côte d'Ivoire", "東京")
+  phrase_table = PhraseTable([choice("tag", [("A", label), ("B", "other")])])
+  expect say(equals("tag", "A"), phrase_table) == "Tag is {label}."
+  expect say(one_of("tag", ["A", "B"]), phrase_table) == "Tag is one of {label} or other."
+}
+
+test "a label with a joiner keeps its quote marks, and the field's others don't" {
+  phrase_table = PhraseTable([
+    employment,
+    choice("country", [("ES", "Spain"), ("KR", "Korea, South"), ("TT", "Trinidad and Tobago")]),
+  ])
+
+  expect say(one_of("country", ["ES", "KR", "TT"]), phrase_table)
+    == `Country is one of Spain, "Korea, South", or "Trinidad and Tobago".`
+  expect say(:any_of([equals("country", "TT"), equals("employment", "R")]), phrase_table)
+    == `Country is "Trinidad and Tobago" or employment is retired.`
+
+  decision = explain_case(equals("country", "ES"), phrase_table, :sql, case_of([("country", "TT")]))
+  expect decision.facts.map(fact => fact.text) == [`country is "Trinidad and Tobago"`]
+}
