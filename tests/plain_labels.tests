@@ -133,3 +133,15 @@ test "a label with a joiner keeps its quote marks, and the field's others don't"
   decision = explain_case(equals("country", "ES"), phrase_table, :sql, case_of([("country", "TT")]))
   expect decision.facts.map(fact => fact.text) == [`country is "Trinidad and Tobago"`]
 }
+
+test "a label can't pass for a missing value, or for a denial" {
+  phrase_table =
+    PhraseTable([choice("form", [("F", "filed"), ("M", "missing"), ("N", "not filed")])])
+  expect say(:field("form", :missing), phrase_table) == "Form is missing."
+  expect say(equals("form", "M"), phrase_table) == `Form is "missing".`
+  expect say(equals("form", "N"), phrase_table) == `Form is "not filed".`
+  expect say(:negated(equals("form", "F")), phrase_table) == "Form is missing or is not filed."
+
+  decision = explain_case(equals("form", "F"), phrase_table, :sql, case_of([("form", "M")]))
+  expect decision.facts.map(fact => fact.text) == [`form is "missing"`]
+}

@@ -1,26 +1,115 @@
 // Decides which labels go without quote marks. A field can only prefer that, since a label that
 // could be misread has to keep them.
 
+import unicode
 import ./form { could_group }
-import ./phrases { Field }
+import ./phrases { Field, Phrase, reading_key, value_slot, values_slot }
 
 // For each choice that prefers plain labels, the codes of those that are plain.
 pub fn plain_codes_of(fields: Map<Text, Field>) -> Map<Text, Set<Text>> {
   var by_name = Map<Text, Set<Text>>()
   for name, field in fields {
     if field.prefers_plain_labels and field.kind is :choice(labels) {
-      by_name[name] = codes_that_read_well(labels)
+      by_name[name] = codes_that_read_well(field, labels)
     }
   }
 
   by_name
 }
 
-fn codes_that_read_well(labels: Map<Text, Text>) -> Set<Text> {
+fn codes_that_read_well(field: Field, labels: Map<Text, Text>) -> Set<Text> {
+  mix_ups = mix_ups_of(field)
   var codes = Set<Text>()
   for code, label in labels {
-    if not could_group(label) { codes.add(code) }
+    if not could_group(label) and not could_pass_for_phrase(label, mix_ups) { codes.add(code) }
   }
 
   codes
 }
+
+// How a phrase reads on each side of its value. If it has no value, it's all in `before`.
+data Frame { before: Text, after: Text, has_value: Bool }
+
+// A label could make one phrase read as another, as "not yet" would in "is <value>".
+data MixUp { meant: Frame, taken_for: Frame }
+
+fn could_pass_for_phrase(label: Str, mix_ups: [MixUp]) -> Bool {
+  // Punctuation around a label, as in "(missing)", doesn't change what it says.
+  key = key_of(label)
+  [key[..], unicode.trim_where(key, char => not is_in_word(char))].any(words => {
+    mix_ups.any(mix_up => mix_up.taken_for.fits(mix_up.meant.filled(words)))
+  })
+}
+
+fn mix_ups_of(field: Field) -> List<MixUp> {
+  frames = templates_for_misreading(field).map(template => frame_of(template))
+
+  // After an "or", a label could also be taken for a whole phrase.
+  places = frames.filter(frame => frame.has_value) + [frame_of(value_slot)]
+  places.flat_map(
+    meant => frames
+      .filter(other => meant.starts_like(other) and other.has_more_words_than(meant))
+      .map(taken_for => MixUp { meant, taken_for })
+  )
+}
+
+// The built-in phrases count even if they're replaced, since English keeps their meaning.
+fn templates_for_misreading(field: Field) -> List<Text> {
+  built_in = Phrase.all.filter(phrase => not phrase.is_bound())
+  own = built_in.map(phrase => Text(field.template(phrase)))
+    + field.checks.map(check => check.passes)
+    + field.checks.map(check => check.does_not_pass)
+
+  // Each side of "is blank or unknown" suggests a missing value. The sides of any other phrase
+  // matter only if a list of labels could spell it.
+  lists = [Phrase.one_of, :none_of].map(phrase => frame_of(field.template(phrase)))
+  compound = own.filter(
+    template => template == field.template(:missing)
+      or template == field.template(:present)
+      or lists.any(list => list.starts_like(frame_of(template)))
+  )
+
+  usual = built_in.map(phrase => Text(phrase.usual))
+  Set.of(own + usual + compound.flat_map(template => sides_of(template))).keys()
+}
+
+fn sides_of(template: Str) -> List<Text> {
+  key_of(template).replace(" or ", ",").replace(" and ", ",").split(',').map(side => Text(side))
+}
+
+fn frame_of(template: Str) -> Frame {
+  // A sentence ends with a full stop whether or not its last phrase has one.
+  whole = template.trim_suffix(".").replace(values_slot, value_slot)
+  (before, rest) = whole.cut_text(value_slot)
+  after = rest else return Frame { before: key_of(whole), after: "", has_value: false }
+
+  // The bar keeps the space that's next to the value.
+  Frame {
+    before: key_of("{before}|").trim_suffix("|"),
+    after: key_of("|{after}").trim_prefix("|"),
+    has_value: true,
+  }
+}
+
+fn Frame.filled(self, words: Str) -> Text { "{@before}{words}{@after}".trim_suffix(".") }
+
+fn Frame.fits(self, words: Str) -> Bool {
+  if not @has_value { return words == @before }
+  words.strip_prefix(@before)?.strip_suffix(@after) is some(value) and not value.is_empty()
+}
+
+// Whether some value would make this phrase begin as the other does.
+fn Frame.starts_like(self, other: Frame) -> Bool {
+  other.before.starts_with(@before) or (other.has_value and @before.starts_with(other.before))
+}
+
+// "Is not France" also fits "is <value>", but that's no fault of "France". It's the label that
+// would supply a phrase's own words, here "not France", that has to be quoted.
+fn Frame.has_more_words_than(self, other: Frame) -> Bool {
+  @before.size > other.before.size or @after.size > other.after.size
+}
+
+// Full-width letters count as the usual ones, as they do in a joiner.
+fn key_of(words: Str) -> Text { reading_key(unicode.nfkc(words)) }
+
+fn is_in_word(char: Char) -> Bool { unicode.is_letter(char) or unicode.is_digit(char) }

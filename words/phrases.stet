@@ -39,7 +39,7 @@ fn Phrase.for_dates(self) -> Str {
   }
 }
 
-fn Phrase.is_bound(self) -> Bool {
+internal fn Phrase.is_bound(self) -> Bool {
   self is not :missing | :present | :equal | :not_equal | :one_of | :none_of
 }
 
@@ -240,7 +240,7 @@ fn Field.reserve(self, words: Str, edit in_use: Set<Text>) {
 
 // Words that read alike have the same key. A reader wouldn't notice a difference of case or
 // spacing, or one that doesn't show.
-fn reading_key(words: Str) -> Text { unicode.name_key(unicode.words(visible(words)).join(" ")) }
+pub fn reading_key(words: Str) -> Text { unicode.name_key(unicode.words(visible(words)).join(" ")) }
 
 // Leaves out the characters that don't show, such as a soft hyphen that came with pasted text.
 pub fn visible(words: Str) -> Text {

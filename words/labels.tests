@@ -1,0 +1,114 @@
+import ./phrases { CheckPhrases, PhraseTable }
+import ./quote_marks { quote_marks }
+
+const status = Field { name: "status", subject: "status", kind: :text, prefers_plain_labels: true }
+
+fn is_plain(label: Str, field: Field = status) -> Bool {
+  labels = Map<Text, Text>.of_pairs([("A", Text(label)), ("B", "other")])
+  codes = PhraseTable([Field { ..field, kind: :choice(labels) }]).plain_codes("status").keys()
+  expect codes.has("B")
+  codes.has("A")
+}
+
+fn status_with(phrase: Phrase, template: Str) -> Field {
+  Field { ..status, phrases: Map.of_pairs([(phrase, Text(template))]) }
+}
+
+fn with_check(passes: Str, does_not_pass: Str, field: Field = status) -> Field {
+  Field { ..field, checks: [CheckPhrases { name: "check", passes, does_not_pass }] }
+}
+
+test "a label with any joiner or quote mark is quoted" {
+  joiners = "and or nor but either neither both unless except OR , ; & o\u{ad}r \u{ff4f}\u{ff52}"
+  joiner = each(joiners.words().map(word => Text(word)) + quote_marks.map(mark => "{mark}"))
+  expect not is_plain("red {joiner} amber")
+}
+
+test "a label that reads as a built-in phrase is quoted" {
+  label = each("missing", "present", "not employed", "not missing", "one of us", "none of these")
+  expect not is_plain(label)
+  expect not is_plain("is {label}")
+}
+
+test "case, spacing, punctuation and what doesn't show can't hide a phrase" {
+  expect not is_plain(
+    each(
+      "Missing",
+      " missing ",
+      "missing.",
+      "(missing)",
+      "-- MISSING --",
+      "mis\u{ad}sing",
+      "\u{ff4d}issing",
+      "Not\u{a0}stated",
+      "not ?",
+    )
+  )
+}
+
+test "a label that only resembles a phrase is plain" {
+  expect is_plain(
+    each(
+      "notary",
+      "non-resident",
+      "none",
+      "one",
+      "presenter",
+      "missing in action",
+      "Isle of Man",
+      "Andorra",
+      "St. Lucia",
+      "U.S.",
+      "A+",
+      "+",
+      "2",
+      "at least 5 years",
+    )
+  )
+}
+
+test "a built-in phrase counts even if it's replaced, or the field is never missing" {
+  expect not is_plain(
+    "missing",
+    each(status_with(:missing, "wasn't given"), status_with(:equal, "equals <value>"), Field {
+      ..status,
+      can_be_missing: false,
+    }),
+  )
+}
+
+test "a label that reads as one of the field's own phrases is quoted" {
+  (label, field) = each(
+    ("unknown", status_with(:missing, "is unknown")),
+    ("unknown", status_with(:missing, "is blank or unknown")),
+    ("blank", status_with(:missing, "is blank or unknown")),
+    ("known", status_with(:present, "is given and known")),
+    ("wasn't given", status_with(:missing, "wasn't given")),
+    ("other than new", status_with(:not_equal, "is other than <value>")),
+    ("non-resident", status_with(:not_equal, "is non-<value>")),
+    ("verified", with_check("is verified", "is unverified")),
+    ("unverified", with_check("is verified", "is unverified")),
+    ("pending rev", with_check("is pending rev.", "is done")),
+    ("at least Gold", with_check("is at least <value>", "is below <value>")),
+    ("Gold at best", with_check("is <value> at best", "beats <value>")),
+    ("borders Spain", with_check("borders <value>", "does not border <value>")),
+    ("no pets", with_check("allows <value>", "allows no <value>")),
+  )
+
+  expect is_plain(label)
+  expect not is_plain(label, field)
+}
+
+test "the table's own phrases count as a field's do" {
+  field = Field { ..status, kind: :choice(Map.of_pairs([("A", Text("unknown"))])) }
+  phrase_table = PhraseTable([field], Map.of_pairs([(Phrase.missing, Text("is unknown"))]))
+  expect not phrase_table.plain_codes("status").has("A")
+}
+
+test "a label is quoted if a list that has it could spell a phrase" {
+  unmarked = status_with(:one_of, "is <values>")
+  label = each("red", "amber")
+  expect not is_plain(label, with_check("is red or amber", "is green", unmarked))
+  expect is_plain(label, with_check("is red or amber", "is green"))
+  expect not is_plain("better", with_check("is <value> or better", "is below <value>"))
+}
