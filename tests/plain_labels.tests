@@ -145,3 +145,25 @@ test "a label can't pass for a missing value, or for a denial" {
   decision = explain_case(equals("form", "F"), phrase_table, :sql, case_of([("form", "M")]))
   expect decision.facts.map(fact => fact.text) == [`form is "missing"`]
 }
+
+test "a label can't pass for a condition on another field" {
+  reason = choice("reason", [("F", "fraud"), ("R", "employment is retired")])
+  expect say(one_of("reason", ["F", "R"]), PhraseTable([reason, employment]))
+    == `Reason is one of fraud or "employment is retired".`
+}
+
+fn country_called(label: Str) -> PhraseTable {
+  PhraseTable([Field { ..country, kind: :choice(Map.of_pairs([("X", Text(label))])) }])
+}
+
+test "a label that reads as a number or a date is quoted only as an operand, which could be one" {
+  label = each("2", "-2", "2.5", "2027-03-01")
+  expect say(equals("country", "X"), country_called(label)) == "Country is {label}."
+  expect say(borders(:text("X")), country_called(label)) == "Country borders \"{label}\"."
+  expect say(borders(Value.whole(2)), country_called(label)) == "Country borders 2."
+}
+
+test "any other label with digits is plain as an operand" {
+  label = each("18-25", "2nd", "1.2.3", "zone 2", "-")
+  expect say(borders(:text("X")), country_called(label)) == "Country borders {label}."
+}

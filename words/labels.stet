@@ -1,6 +1,7 @@
 // Decides which labels go without quote marks. A field can only prefer that, since a label that
 // could be misread has to keep them.
 
+import time
 import unicode
 import ./form { could_group }
 import ./phrases { Field, Phrase, reading_key, value_slot, values_slot }
@@ -8,23 +9,78 @@ import ./phrases { Field, Phrase, reading_key, value_slot, values_slot }
 // For each choice that prefers plain labels, the codes of those that are plain.
 pub fn plain_codes_of(fields: Map<Text, Field>) -> Map<Text, Set<Text>> {
   var by_name = Map<Text, Set<Text>>()
+  if not fields.any((_, field) => field.prefers_plain_labels) { return by_name }
+
+  openings = openings_of(fields)
   for name, field in fields {
     if field.prefers_plain_labels and field.kind is :choice(labels) {
-      by_name[name] = codes_that_read_well(field, labels)
+      by_name[name] = codes_that_read_well(field, labels, openings)
     }
   }
 
   by_name
 }
 
-fn codes_that_read_well(field: Field, labels: Map<Text, Text>) -> Set<Text> {
+fn codes_that_read_well(field: Field, labels: Map<Text, Text>, openings: Openings) -> Set<Text> {
   mix_ups = mix_ups_of(field)
+  keys = Set.of(labels.map((_, label) => key_of(label)))
   var codes = Set<Text>()
   for code, label in labels {
-    if not could_group(label) and not could_pass_for_phrase(label, mix_ups) { codes.add(code) }
+    key = key_of(label)
+    could_mislead = could_group(label)
+      or could_pass_for_phrase(key, mix_ups)
+      or has_statement(key, openings)
+      or has_misleading_end(key, keys)
+    if not could_mislead { codes.add(code) }
   }
 
   codes
+}
+
+// A colon ends the headings of an outline, and a full stop could be the sentence's own.
+fn has_misleading_end(key: Str, keys: Set<Text>) -> Bool {
+  key.ends_with(":") or (key.strip_suffix(".") is some(shorter) and keys.has(shorter))
+}
+
+pub fn reads_as_number_or_date(label: Str) -> Bool {
+  key = key_of(label)
+  words = key.trim_suffix(".")
+  (whole, places) = words.trim_prefix("-").cut('.')
+  (is_digits(whole) and is_digits(places else "0")) or time.Date.parse(words) is not none
+}
+
+fn is_digits(text: Str) -> Bool {
+  not text.is_empty() and text.bytes.all(byte => byte.is_digit())
+}
+
+// How the statements about a table's fields begin: a subject, and the first word of a phrase.
+data Openings { all: Set<List<Text>>, most_words: Size }
+
+fn openings_of(fields: Map<Text, Field>) -> Openings {
+  var all = Set<List<Text>>()
+  for _, field in fields {
+    subject = words_of(key_of(field.subject))
+    for verb in verbs_of(field) { all.add(subject + [verb]) }
+  }
+
+  Openings { most_words: all.map(opening => opening.size).max() else 0, all }
+}
+
+fn verbs_of(field: Field) -> Set<Text> {
+  replaced = field.phrases.values() + check_templates(field)
+  Set.of(replaced.filter_map(template => words_of(key_of(template)).first()) + ["is"])
+}
+
+// "Reason is one of fraud or age is under 18" would seem to ask something of the age.
+fn has_statement(key: Str, openings: Openings) -> Bool {
+  words = words_of(key)
+  for start in 0..words.size {
+    for size in 2..=min(openings.most_words, words.size - start) {
+      if openings.all.has(words[start..start + size]) { return true }
+    }
+  }
+
+  false
 }
 
 // How a phrase reads on each side of its value. If it has no value, it's all in `before`.
@@ -33,10 +89,9 @@ data Frame { before: Text, after: Text, has_value: Bool }
 // A label could make one phrase read as another, as "not yet" would in "is <value>".
 data MixUp { meant: Frame, taken_for: Frame }
 
-fn could_pass_for_phrase(label: Str, mix_ups: [MixUp]) -> Bool {
+fn could_pass_for_phrase(key: Str, mix_ups: [MixUp]) -> Bool {
   // Punctuation around a label, as in "(missing)", doesn't change what it says.
-  key = key_of(label)
-  [key[..], unicode.trim_where(key, char => not is_in_word(char))].any(words => {
+  [key, unicode.trim_where(key, char => not is_in_word(char))].any(words => {
     mix_ups.any(mix_up => mix_up.taken_for.fits(mix_up.meant.filled(words)))
   })
 }
@@ -56,9 +111,7 @@ fn mix_ups_of(field: Field) -> List<MixUp> {
 // The built-in phrases count even if they're replaced, since English keeps their meaning.
 fn templates_for_misreading(field: Field) -> List<Text> {
   built_in = Phrase.all.filter(phrase => not phrase.is_bound())
-  own = built_in.map(phrase => Text(field.template(phrase)))
-    + field.checks.map(check => check.passes)
-    + field.checks.map(check => check.does_not_pass)
+  own = built_in.map(phrase => Text(field.template(phrase))) + check_templates(field)
 
   // Each side of "is blank or unknown" suggests a missing value. The sides of any other phrase
   // matter only if a list of labels could spell it.
@@ -71,6 +124,10 @@ fn templates_for_misreading(field: Field) -> List<Text> {
 
   usual = built_in.map(phrase => Text(phrase.usual))
   Set.of(own + usual + compound.flat_map(template => sides_of(template))).keys()
+}
+
+fn check_templates(field: Field) -> List<Text> {
+  field.checks.map(check => check.passes) + field.checks.map(check => check.does_not_pass)
 }
 
 fn sides_of(template: Str) -> List<Text> {
@@ -111,5 +168,12 @@ fn Frame.has_more_words_than(self, other: Frame) -> Bool {
 
 // Full-width letters count as the usual ones, as they do in a joiner.
 fn key_of(words: Str) -> Text { reading_key(unicode.nfkc(words)) }
+
+fn words_of(key: Str) -> List<Text> {
+  unicode
+    .split_where(key, char => not is_in_word(char))
+    .filter(word => not word.is_empty())
+    .map(word => Text(word))
+}
 
 fn is_in_word(char: Char) -> Bool { unicode.is_letter(char) or unicode.is_digit(char) }

@@ -1,11 +1,19 @@
-import ./phrases { CheckPhrases, PhraseTable }
+import ./phrases { CheckPhrases, PhraseTable, Unit }
 import ./quote_marks { quote_marks }
 
 const status = Field { name: "status", subject: "status", kind: :text, prefers_plain_labels: true }
 
+const age = Field {
+  name: "age",
+  subject: "age at entry",
+  kind: :number(Unit {}),
+  phrases: Map.of_pairs([(Phrase.more_than, Text("exceeds <value>"))]),
+  checks: [CheckPhrases { name: "proved", passes: "has proof", does_not_pass: "lacks proof" }],
+}
+
 fn is_plain(label: Str, field: Field = status) -> Bool {
   labels = Map<Text, Text>.of_pairs([("A", Text(label)), ("B", "other")])
-  codes = PhraseTable([Field { ..field, kind: :choice(labels) }]).plain_codes("status").keys()
+  codes = PhraseTable([Field { ..field, kind: :choice(labels) }, age]).plain_codes("status").keys()
   expect codes.has("B")
   codes.has("A")
 }
@@ -111,4 +119,25 @@ test "a label is quoted if a list that has it could spell a phrase" {
   expect not is_plain(label, with_check("is red or amber", "is green", unmarked))
   expect is_plain(label, with_check("is red or amber", "is green"))
   expect not is_plain("better", with_check("is <value> or better", "is below <value>"))
+}
+
+test "a label that says something of a field is quoted" {
+  expect not is_plain(
+    each(
+      "age at entry is under 18",
+      "Age at Entry exceeds 65",
+      "your age at entry lacks proof",
+      "new (status is old)",
+      "new. Age at entry is 5",
+    )
+  )
+}
+
+test "a label that only names a field is plain" {
+  expect is_plain(each("age at entry", "age at entry limit", "status quo", "wage at entry is low"))
+}
+
+test "a label is quoted if it ends like a heading, or like a sentence with another label" {
+  expect not is_plain(each("other.", "Other. ", "as follows:"))
+  expect is_plain(each("others.", "other!", "16:9"))
 }

@@ -3,6 +3,7 @@
 import unicode
 import ../logic/condition { Comparison }
 import ../logic/value { Number, Value }
+import ./labels { reads_as_number_or_date }
 import ./phrases {
   Field, Phrase, PhraseTable, Unit, high_slot, low_slot, read_alike, value_slot, values_slot,
 }
@@ -35,7 +36,7 @@ pub fn worded(field: Field, comparison: Comparison, plain_codes: Set<Text> = Set
     :passes(check) | :does_not_pass(check) => match check.operand {
       // An operand needn't be in the field's unit, as in "has <value> digits".
       some(:number(number)) => template.replace(value_slot, number.digits())
-      some(operand) => template.replace(value_slot, shown(field, operand, plain_codes))
+      some(operand) => template.replace(value_slot, shown_operand(field, operand, plain_codes))
       none => template
     }
   }
@@ -120,6 +121,13 @@ fn shown(field: Field, value: Value, plain_codes: Set<Text>) -> Text {
     }
     (:text(text), _) => quoted(text)
   }
+}
+
+// An operand may be of any type, so here a label such as "2" could pass for a number.
+fn shown_operand(field: Field, operand: Value, plain_codes: Set<Text>) -> Text {
+  words = shown(field, operand, plain_codes)
+  is_plain_label = operand is :text(code) and plain_codes.has(code)
+  if is_plain_label and reads_as_number_or_date(words) { quoted_label(words) } else { words }
 }
 
 // There are no separators for thousands, since those would look like the commas of a list.
