@@ -45,6 +45,27 @@ const labels: List<Text> = [
   "none",
 ]
 
+// Labels that could be misread without their quote marks, among some that couldn't.
+const other_labels: List<Text> = [
+  "New Zealand",
+  "self-employed",
+  "Gold",
+  "Gold.",
+  "not Gold",
+  "Gold or New Zealand",
+  "lucky",
+  "not lucky",
+  "known",
+  "blank",
+  "unknown",
+  "lies near Gold",
+  "is Gold",
+  "one of Gold",
+  "as below:",
+  "age is missing",
+  "2027-03-01",
+]
+
 type Thousandths = Decimal(3)
 
 const kinds: List<Kind> = [
@@ -120,6 +141,8 @@ fn draw_field(at: Int, allows_loose: Bool) -> Field {
     subject: if draw_is_loose(allows_loose) { loose_subjects[at] } else { subjects[at] },
     kind: if draw_is_loose(allows_loose) {
       :number(sim.one_of(loose_units))
+    } else if Sim.below(4) == 0 {
+      draw_choice()
     } else {
       sim.one_of(kinds)
     },
@@ -141,7 +164,19 @@ fn draw_field(at: Int, allows_loose: Bool) -> Field {
         },
       },
     ],
+    prefers_plain_labels: Sim.below(2) == 0,
   }
+}
+
+// Conditions and cases use only the first few codes, so the labels are shuffled.
+fn draw_choice() -> Kind {
+  var left = labels + other_labels, drawn = Map<Text, Text>()
+  while not left.is_empty() {
+    code = "code {drawn.size}"
+    drawn[code] = left.swap_remove(Sim.below(left.size))
+  }
+
+  :choice(drawn)
 }
 
 fn draw_phrases(allows_loose: Bool) -> Map<Phrase, Text> {

@@ -1,9 +1,10 @@
 // Uses choices that prefer plain labels, as an application would.
 
 import plainwords {
-  Case, Check, CheckPhrases, Condition, Entry, Field, PhraseTable, Unit, Value, explain,
+  Case, Check, CheckPhrases, Condition, Entry, Field, Logic, PhraseTable, Unit, Value, explain,
   explain_case, outline,
 }
+import ./applications { Application, draw_application }
 
 fn choice(name: Str, labels: List<(Text, Text)>) -> Field {
   Field { name, subject: name, kind: :choice(Map.of_pairs(labels)), prefers_plain_labels: true }
@@ -166,4 +167,42 @@ test "a label that reads as a number or a date is quoted only as an operand, whi
 test "any other label with digits is plain as an operand" {
   label = each("18-25", "2nd", "1.2.3", "zone 2", "-")
   expect say(borders(:text("X")), country_called(label)) == "Country borders {label}."
+}
+
+fn with_preference(app: Application, prefers_plain_labels: Bool) -> PhraseTable {
+  PhraseTable(app.topics.map(topic => {
+    field = app.phrase_table.field(topic.field.name) else panic("each topic has its field")
+    Field { ..field, prefers_plain_labels }
+  }))
+}
+
+fn without_quoting(text: Str) -> Text { text.replace("\"", "").replace(`\`, "") }
+
+test "the preference changes nothing but the quoting, so never a verdict" (logic: Logic) {
+  app = draw_application()
+  (plain, quoted) = (with_preference(app, true), with_preference(app, false))
+  for _ in 0..10 {
+    (rule, case) = (app.draw_condition(depth: 3, field_count: 3), app.draw_case())
+    expect without_quoting("{explain(rule, plain, logic)}")
+      == without_quoting("{explain(rule, quoted, logic)}")
+
+    (first, second) =
+      (explain_case(rule, plain, logic, case), explain_case(rule, quoted, logic, case))
+    expect first.verdict == second.verdict
+    expect without_quoting("{first}") == without_quoting("{second}")
+  }
+}
+
+fn refusal_of(field: Field) -> Text? {
+  _ = PhraseTable([field]) catch e { return "{e}" }
+  none
+}
+
+test "the preference never decides whether a table is accepted" (
+  subject: Text,
+  first: Text,
+  second: Text,
+) {
+  field = Field { ..choice("tag", [("A", first), ("B", second)]), subject: each(subject, "tag") }
+  expect refusal_of(field) == refusal_of(Field { ..field, prefers_plain_labels: false })
 }

@@ -4,7 +4,7 @@
 
 import plainwords { Bound, Check, Comparison, Condition, Value }
 import ./glossary { Meaning, Topic, Wording }
-import ./value_reader { read_operand, read_value }
+import ./value_reader { read_operand, read_plain_label, read_value }
 
 type Reader {
   topics: [Topic],
@@ -13,6 +13,7 @@ type Reader {
   subject: Int? = none,  // The position of the topic that was named last.
   comparison_count: Int = 0,
   has_met_loose_words: Bool = false,
+  plain_size: Int = 0,  // How much of the current phrase was taken for plain labels.
 }
 
 // The values that stood in a phrase's placeholders.
@@ -125,19 +126,23 @@ fn Reader.marked(edit self, joiner: Str, verb: Str) -> Condition {
 }
 
 // Reads the longest phrase that fits. `verb` is how it begins, if that has been read already.
+// Words are only taken for a plain label if they can't be taken for the phrase's own, so a label
+// "missing" that lacked its quote marks would be misread.
 fn Reader.comparison(edit self, verb: Str) -> (Condition, Wording) {
-  var found = List<(Int, Wording, Filling)>()
+  var found = List<((Int, Int), Wording, Filling)>()
   for wording in @topic().wordings {
     template = wording.template.strip_prefix(verb) else continue
     var ahead = copy self
     filling = ahead.fill(template, is_check: wording.meaning is not :built_in(_)) else continue
-    if ahead.is_between_items() { found.push((@rest.size - ahead.rest.size, wording, filling)) }
+    if ahead.is_between_items() {
+      found.push(((@rest.size - ahead.rest.size, -ahead.plain_size), wording, filling))
+    }
   }
 
-  (size, wording, filling) =
+  (fit, wording, filling) =
     found.max_by(each_found => each_found.0) else panic("no phrase fits {@rest}")
-  expect found.count(each_found => each_found.0 == size) == 1
-  @rest = @rest[size..]
+  expect found.count(each_found => each_found.0 == fit) == 1
+  @rest = @rest[fit.0..]
   @comparison_count += 1
   if @topic().has_loose_words(wording) { @has_met_loose_words = true }
   (@understand(wording.meaning, filling), wording)
@@ -210,7 +215,10 @@ fn Reader.values(edit self) -> List<Value>? {
 
 fn Reader.value(edit self, is_operand: Bool = false) -> Value? {
   kind = @topic().field.kind
-  (value, rest) = try if is_operand { read_operand(@rest, kind) } else { read_value(@rest, kind) }
+  usual = if is_operand { read_operand(@rest, kind) } else { read_value(@rest, kind) }
+  plain = if @topic().field.prefers_plain_labels { read_plain_label(@rest, kind) } else { none }
+  (value, rest) = try (usual else plain)
+  if usual is none { @plain_size += @rest.size - rest.size }
   @rest = @rest[@rest.size - rest.size..]
   value
 }

@@ -34,6 +34,18 @@ pub fn read_operand(text: Str, kind: Kind) -> (Value, Str)? {
   read_value(text, :date) else read_number(text, Unit {})
 }
 
+// Reads a label that has no quote marks. Any joiner is taken for the line's own.
+pub fn read_plain_label(text: Str, kind: Kind) -> (Value, Str)? {
+  from text
+
+  :choice(labels) = kind else return none
+  code = try labels.keys()
+    .filter(code => text.starts_with(labels[code]))
+    .filter(code => not [",", " and ", " or "].any(joiner => labels[code].contains(joiner)))
+    .max_by(code => labels[code].size)
+  (:text(code), text[labels[code].size..])
+}
+
 fn read_number(text: Str, unit: Unit) -> (Value, Str)? {
   from text
 
