@@ -8,6 +8,10 @@ import ./phrases { Field, Phrase, reading_key, value_slot, values_slot }
 
 // For each choice that prefers plain labels, the codes of those that are plain.
 pub fn plain_codes_of(fields: Map<Text, Field>) -> Map<Text, Set<Text>> {
+  claim every name, codes in result {
+    fields.get(name) is some(field) and may_be_plain(codes, field)
+  }
+
   var by_name = Map<Text, Set<Text>>()
   if not fields.any((_, field) => field.prefers_plain_labels) { return by_name }
 
@@ -21,7 +25,19 @@ pub fn plain_codes_of(fields: Map<Text, Field>) -> Map<Text, Set<Text>> {
   by_name
 }
 
+// Whether the field asked for each of these labels to be plain, and none of them has a joiner.
+pub spec fn may_be_plain(codes: Set<Text>, field: Field) -> Bool {
+  every code in codes {
+    field.prefers_plain_labels
+      and field.kind is :choice(labels)
+      and labels.get(code) is some(label)
+      and not could_group(label)
+  }
+}
+
 fn codes_that_read_well(field: Field, labels: Map<Text, Text>, openings: Openings) -> Set<Text> {
+  claim every code in result { labels.get(code) is some(label) and not could_group(label) }
+
   mix_ups = mix_ups_of(field)
   keys = Set.of(labels.map((_, label) => key_of(label)))
   var codes = Set<Text>()
@@ -60,7 +76,7 @@ fn openings_of(fields: Map<Text, Field>) -> Openings {
   var all = Set<List<Text>>()
   for _, field in fields {
     subject = words_of(key_of(field.subject))
-    for verb in verbs_of(field) { all.add(subject + [verb]) }
+    for verb in verbs_of(field) { all.add(copy subject + [verb]) }
   }
 
   Openings { most_words: all.map(opening => opening.size).max() else 0, all }

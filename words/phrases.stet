@@ -1,7 +1,7 @@
 // The phrase table: what the application calls its fields, and how it words each comparison.
 
 import unicode
-import ./labels { plain_codes_of }
+import ./labels { may_be_plain, plain_codes_of }
 
 pub const value_slot = "<value>"
 pub const values_slot = "<values>"
@@ -93,6 +93,9 @@ TableError is Shown {
 pub type PhraseTable { fields: Map<Text, Field>, plain_codes_by_name: Map<Text, Set<Text>> }
   claim every name, field in @fields { field.name == name and field.is_legible() }
   claim have_distinct_subjects(@fields)
+  claim every name, codes in @plain_codes_by_name {
+    @fields.get(name) is some(field) and may_be_plain(codes, field)
+  }
 
 // `phrases` replaces built-in phrases for every field that doesn't have its own.
 pub fn PhraseTable.new(fields: [Field], phrases: Map<Phrase, Text> = Map()) -> PhraseTable
@@ -132,6 +135,8 @@ const no_codes = Set<Text>()
 
 // The codes whose labels go without quote marks.
 internal fn PhraseTable.plain_codes(self, name: Str) -> read Set<Text> {
+  claim if @field(name) is some(field) { may_be_plain(result, field) }
+
   @plain_codes_by_name.get(name) else no_codes
 }
 
