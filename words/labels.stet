@@ -4,7 +4,8 @@
 import time
 import unicode
 import ./form { could_group }
-import ./phrases { Field, Phrase, reading_key, value_slot, values_slot }
+import ./phrases { Field, Phrase, value_slot, values_slot }
+import ./spelling { is_in_word, key_of, words_of }
 
 // For each choice that prefers plain labels, the codes of those that are plain.
 pub fn plain_codes_of(fields: Map<Text, Field>) -> Map<Text, Set<Text>> {
@@ -181,15 +182,3 @@ fn Frame.starts_like(self, other: Frame) -> Bool {
 fn Frame.has_more_words_than(self, other: Frame) -> Bool {
   @before.size > other.before.size or @after.size > other.after.size
 }
-
-// Full-width letters count as the usual ones, as they do in a joiner.
-fn key_of(words: Str) -> Text { reading_key(unicode.nfkc(words)) }
-
-fn words_of(key: Str) -> List<Text> {
-  unicode
-    .split_where(key, char => not is_in_word(char))
-    .filter(word => not word.is_empty())
-    .map(word => Text(word))
-}
-
-fn is_in_word(char: Char) -> Bool { unicode.is_letter(char) or unicode.is_digit(char) }
