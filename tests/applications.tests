@@ -105,6 +105,24 @@ table replacements(phrase: Phrase) -> (Str, Str) {
   :between_excluding_both => ("is inside <low>..<high>", "is between <low> and <high> but on neither")
 }
 
+// For each phrase, one that says the same by denying something.
+table denial(phrase: Phrase) -> Str {
+  :missing                => "is not on file"
+  :present                => "isn't left out"
+  :equal                  => "is no other than <value>"
+  :not_equal              => "isn't <value>"
+  :one_of                 => "never fails to be one of <values>"
+  :none_of                => "cannot be any of <values>"
+  :less_than              => "doesn’t reach <value>"
+  :at_most                => "is not more than <value>"
+  :more_than              => "cannot be as low as <value>"
+  :at_least               => "is No less than <value>"
+  :between_including_both => "is never outside <low>..<high>"
+  :between_including_low  => "won't leave <low>..<high> (out)"
+  :between_including_high => "is NOT outside <low> (out) to <high>"
+  :between_excluding_both => "does not touch the walls of <low>..<high>"
+}
+
 // Replacements that have a value straight after "is", in each way that a phrase can.
 const value_first_replacements = Map<Phrase, Text>.of_pairs([
   (:less_than, "is #<value> less a bit"),
@@ -151,12 +169,16 @@ fn draw_field(at: Int, allows_loose: Bool) -> Field {
     checks: [
       CheckPhrases {
         name: "lucky",
-        passes: if draw_is_loose(allows_loose) { "is lucky or skilled" } else { "is lucky" },
+        passes: if draw_is_loose(allows_loose) {
+          "is lucky or skilled"
+        } else {
+          sim.one_of(["is lucky", "is lucky", "is not jinxed"])
+        },
         does_not_pass: if Sim.below(2) == 0 { "is not lucky" } else { "is 7 years out of luck" },
       },
       CheckPhrases {
         name: "near",
-        passes: "lies near <value>",
+        passes: sim.one_of(["lies near <value>", "lies near <value>", "isn't far off <value>"]),
         does_not_pass: if draw_is_loose(allows_loose) {
           "is far, from <value>"
         } else {
@@ -182,6 +204,7 @@ fn draw_choice() -> Kind {
 fn draw_phrases(allows_loose: Bool) -> Map<Phrase, Text> {
   var phrases = if Sim.below(4) == 0 { value_first_replacements } else { Map<Phrase, Text>() }
   for phrase in Phrase.all {
+    if Sim.below(10) == 0 { phrases[phrase] = denial(phrase) }
     if Sim.below(6) != 0 { continue }
     (plain, loose) = replacements(phrase)
     phrases[phrase] = if allows_loose and Sim.below(2) == 0 { loose } else { plain }

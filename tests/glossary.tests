@@ -7,6 +7,13 @@ pub type Meaning = built_in(Phrase) | passes(Text) | does_not_pass(Text)
 
 pub data Wording { template: Text, meaning: Meaning }
 
+// Whether the words deny something, whatever they stand for.
+pub fn Wording.sounds_negative(self) -> Bool {
+  if @meaning is :built_in(:missing | :present) { return false }
+  words = " {@template.lower_ascii()} "
+  [" not ", " no ", " never ", " cannot ", "n't ", "n’t "].any(denial => words.contains(denial))
+}
+
 // A field, and all that might be said of it.
 pub data Topic { field: Field, wordings: List<Wording> }
 

@@ -8,7 +8,8 @@ import ./value_reader { read_operand, read_plain_label, read_value }
 
 type Reader {
   topics: [Topic],
-  is_lenient: Bool,  // A lenient reader takes "is not 5" to be true of a missing value.
+  // A lenient reader takes any denial, such as "is not 5", to be true of a missing value.
+  is_lenient: Bool,
   rest: Str = "",
   subject: Int? = none,  // The position of the topic that was named last.
   comparison_count: Int = 0,
@@ -145,7 +146,9 @@ fn Reader.comparison(edit self, verb: Str) -> (Condition, Wording) {
   @rest = @rest[fit.0..]
   @comparison_count += 1
   if @topic().has_loose_words(wording) { @has_met_loose_words = true }
-  (@understand(wording.meaning, filling), wording)
+  understood = @understand(wording.meaning, filling)
+  takes_in_missing = @is_lenient and wording.sounds_negative()
+  (if takes_in_missing { :any_of([@about(:missing), understood]) } else { understood }, wording)
 }
 
 fn Reader.understand(self, meaning: Meaning, filling: Filling) -> Condition {

@@ -5,6 +5,7 @@ import ../logic/joiner { Joiner }
 import ../logic/missing { seems_to_accept_missing, spelled_out }
 import ../logic/predicate { Predicate }
 import ../logic/simplify { Clause, Simplified, simplified }
+import ./denials { sounds_true_of_missing }
 import ./form { Form, form_of }
 import ./phrases { Field, PhraseTable }
 import ./vetting { ConditionError, is_describable, vet }
@@ -90,9 +91,11 @@ pub spec fn Draft.states(self, tree: Simplified, phrase_table: PhraseTable) -> B
 spec fn reads_as(said: Predicate, clause: Clause, field: Field) -> Bool {
   (every entry: Entry { said.holds(entry) == clause.predicate.holds(entry) })
     and if field.can_be_missing {
-      every reader: Logic {
-        seems_to_accept_missing(said, reader) == clause.accepts_missing
-      }
+      sounds_true_of_missing(said, field) returns _
+        and sounds_true_of_missing(said, field) == clause.accepts_missing
+        and every reader: Logic {
+          seems_to_accept_missing(said, reader) == clause.accepts_missing
+        }
     } else {
       true
     }

@@ -1,0 +1,36 @@
+// Finds the phrases that a reader could take to be true of a missing value, as some take "is not".
+
+import unicode
+import ../logic/condition { Comparison }
+import ../logic/predicate { Predicate }
+import ./phrases { Field }
+import ./spelling { is_in_word, key_of }
+import ./wording { template_for }
+
+const denying_words: List<Text> = ["not", "no", "never", "cannot"]
+
+// Whether such a reader would expect a missing value to pass, going by the field's own words as
+// well as by the comparisons that they stand for.
+pub fn sounds_true_of_missing(predicate: Predicate, field: Field) -> Bool {
+  claim terminates
+
+  match predicate {
+    :leaf(comparison) =>
+      comparison.answer_if_missing(:two_valued) == true or is_worded_as_denial(field, comparison)
+    :group(:all_of, parts) => parts.all(part => sounds_true_of_missing(part, field))
+    :group(:any_of, parts) => parts.any(part => sounds_true_of_missing(part, field))
+  }
+}
+
+// "Is not blank" says outright what happens to a missing value.
+fn is_worded_as_denial(field: Field, comparison: Comparison) -> Bool {
+  comparison is not :missing | :present and has_denial(template_for(field, comparison))
+}
+
+fn has_denial(template: Str) -> Bool {
+  key = key_of(template).replace("’", "'").replace("‘", "'").replace("ʼ", "'")
+  unicode.split_where(key, char => not is_in_word(char) and char != '\'').any(spelled => {
+    word = spelled.trim_chars("'")
+    denying_words.has(word) or word.ends_with("n't")
+  })
+}
