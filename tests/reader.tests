@@ -213,7 +213,23 @@ fn Reader.values(edit self) -> List<Value>? {
     values.push(try @value())
   }
 
+  if @is_at_phrase() { return none }
   values + [try @value()]
+}
+
+// Whether a phrase's own words are next, with or without its "is". After an "or", they begin
+// another part, even if a label has the same words.
+fn Reader.is_at_phrase(self) -> Bool {
+  for wording in @topic().wordings {
+    for template in [wording.template[..], wording.template.trim_prefix("is ")] {
+      if template.trim().starts_with("<") { continue }
+      var ahead = copy self
+      filling = ahead.fill(template, is_check: wording.meaning is not :built_in(_))
+      if filling is not none and ahead.is_between_items() { return true }
+    }
+  }
+
+  false
 }
 
 fn Reader.value(edit self, is_operand: Bool = false) -> Value? {
