@@ -28,6 +28,7 @@ Rules 1 to 4 hold of the reasons too, taken as a rule of their own. Rules 1 and 
 - Comparisons merge within a group. A condition that several subgroups share isn't factored out of them, and a subgroup about several fields isn't compared with what's outside it.
 - Numbers and dates aren't assumed to be whole steps apart, so "more than 17" never becomes "at least 18". A choice's list isn't assumed to be complete, so "not A" never becomes "B".
 - The application's checks are never merged with bounds or with each other, except that a repeated one is stated once. So "is lucky and is not lucky" is stated as it stands, and not every rule that matches nothing says so.
+- A word such as "not" counts in a phrase whatever its capitals, its apostrophe and the punctuation around it, so "is a no-show" gets "is present". It doesn't count in a subject, a unit or a value.
 - A missing value isn't in an empty list, even in SQL, so `none_of([])` accepts it.
 - `simplify` has no phrase table, so it refuses nothing. It orders texts by their bytes, and numbers before dates before texts.
 - Numbers are never rounded, and have no separators for thousands. Dates are written as 2027-03-01. A check's numeric operand has no unit. A minus sign goes before the unit, as in "-$9.50", even if that's a word, as in "-level 1".

@@ -34,7 +34,7 @@ pub fn spelled_out(clause: Clause) -> Predicate {
   }
 }
 
-fn led_by(first: Comparison, joiner: Joiner, rest: Predicate) -> Predicate {
+pub fn led_by(first: Comparison, joiner: Joiner, rest: Predicate) -> Predicate {
   match rest {
     :group(inner, []) if inner == joiner => :leaf(first)
     :group(inner, parts) if inner == joiner => :group(joiner, [Predicate.leaf(first)] + parts)

@@ -42,3 +42,54 @@ test "a replaced phrase that says 'is not' doesn't hide why a missing value was 
     - debt is missing
     """
 }
+
+test "each denying word counts, however it's typed" {
+  words = each(
+    "has no arrears",
+    "never lapsed",
+    "cannot lapse",
+    "isn't stale",
+    "hasn’t lapsed",
+    "is NOT stale",
+    "is (not) stale",
+    "is 'not stale'",
+    "is n\u{ad}ot stale",
+    "is \u{ff4e}ot stale",
+    "lapsed\u{a0}never",
+  )
+
+  expect say(valid, card_that(words)) == "Card is present and {words}."
+}
+
+test "other wordings don't count" {
+  words = each("is notarized", "is a knot", "is nonzero", "is unexpired", "lacks NO2", "is Ann's")
+  expect say(valid, card_that(words)) == "Card {words}."
+}
+
+test "only a phrase's words count, and not a subject, a unit or a value" {
+  invoice = Field { name: "invoice", subject: "invoice no", kind: :number(Unit { before: "no " }) }
+  expect say(:field("invoice", :equal(Value.whole(5))), invoice) == "Invoice no is no 5."
+  expect say(:field("card", :equal(:text("not set"))), card_that("is not expired"))
+    == `Card is "not set".`
+}
+
+test "the phrases for missing and present are exempt" {
+  phrases = Map<Phrase, Text>.of_pairs([(:missing, "is not known"), (:present, "is not blank")])
+  card = Field { ..card_that("is not expired"), phrases }
+  expect say(:field("card", :present), card) == "Card is not blank."
+  expect say(:field("card", :missing), card) == "Card is not known."
+  expect say(valid, card) == "Card is not blank and is not expired."
+}
+
+test "'is present' is added just where the built-in 'is not' would get it" {
+  card = card_that("is not expired")
+  visa = Condition.field("card", :equal(:text("Visa")))
+  expect say(:all_of([visa, valid]), card) == `Card is "Visa" and is not expired.`
+  expect say(:any_of([visa, valid]), card)
+    == `Card is present, and is either "Visa" or not expired.`
+  expect say(:all_of([:negated(visa), valid]), card)
+    == `Card is present, is not "Visa", and is not expired.`
+  expect say(:any_of([:field("card", :missing), valid]), card)
+    == "Card is missing or is not expired."
+  expect say(valid, Field { ..card, can_be_missing: false }) == "Card is not expired."
+}

@@ -2,7 +2,7 @@
 
 import ../logic/condition { Case, Condition, Entry, Logic }
 import ../logic/joiner { Joiner }
-import ../logic/missing { seems_to_accept_missing, spelled_out }
+import ../logic/missing { led_by, seems_to_accept_missing, spelled_out }
 import ../logic/predicate { Predicate }
 import ../logic/simplify { Clause, Simplified, simplified }
 import ./denials { sounds_true_of_missing }
@@ -32,10 +32,20 @@ pub fn draft_of(tree: Simplified, phrase_table: PhraseTable) -> Draft {
     :group(joiner, parts) => :group(joiner, parts.map(part => draft_of(part, phrase_table)))
     :leaf(clause) => {
       field = phrase_table.field(clause.field) else panic("the field was vetted")
-      predicate = if field.can_be_missing { spelled_out(clause) } else { clause.predicate }
+      predicate = as_said(clause, field)
       :about(field.subject, phrases_of(predicate, field, phrase_table.plain_codes(clause.field)))
     }
   }
+}
+
+// A field's own words, such as "is not expired", can leave a doubt where its comparisons don't.
+fn as_said(clause: Clause, field: Field) -> Predicate {
+  claim reads_as(result, clause, field)
+
+  if not field.can_be_missing { return clause.predicate }
+  said = spelled_out(clause)
+  is_misleading = not clause.accepts_missing and sounds_true_of_missing(said, field)
+  if is_misleading { led_by(:present, :all_of, said) } else { said }
 }
 
 fn phrases_of(predicate: Predicate, field: Field, plain_codes: Set<Text>) -> Draft {
@@ -91,14 +101,16 @@ pub spec fn Draft.states(self, tree: Simplified, phrase_table: PhraseTable) -> B
 spec fn reads_as(said: Predicate, clause: Clause, field: Field) -> Bool {
   (every entry: Entry { said.holds(entry) == clause.predicate.holds(entry) })
     and if field.can_be_missing {
-      sounds_true_of_missing(said, field) returns _
-        and sounds_true_of_missing(said, field) == clause.accepts_missing
-        and every reader: Logic {
-          seems_to_accept_missing(said, reader) == clause.accepts_missing
-        }
+      (every reader: Logic {
+        seems_to_accept_missing(said, reader) == clause.accepts_missing
+      }) and (clause.accepts_missing or never_suggests_missing(said, field))
     } else {
       true
     }
+}
+
+spec fn never_suggests_missing(said: Predicate, field: Field) -> Bool {
+  if sounds_true_of_missing(said, field) returns is_suggested { not is_suggested }
 }
 
 spec fn Draft.is_wording_of(
