@@ -1,0 +1,42 @@
+// When a marked group says "is" once, and when each of its parts says its own.
+
+import plainwords {
+  Check, CheckPhrases, Comparison, Condition, Field, PhraseTable, Unit, Value, explain,
+}
+
+const country = Field { name: "country", subject: "country", kind: :text, can_be_missing: false }
+const french = Condition.field("country", :equal(:text("France")))
+
+fn n(number: Int) -> Value { Value.whole(number) }
+
+// Each check is named by its phrase.
+fn number_with(name: Str, phrases: List<Text>) -> Field {
+  checks =
+    phrases.map(words => CheckPhrases { name: words, passes: words, does_not_pass: "un{words}" })
+  Field { name, subject: name, kind: :number(Unit {}), checks }
+}
+
+fn passes(words: Str, operand: Int) -> Comparison {
+  :passes(Check { name: words, operand: if words.contains("<value>") { n(operand) } else { none } })
+}
+
+fn say_either(field: Field, parts: List<Comparison>) -> Text {
+  group = Condition.any_of(parts.map(part => Condition.field(field.name, part)))
+  "{explain(:all_of([group, french]), PhraseTable([field, country]), :two_valued)}"
+}
+
+const digits = "is <value> digits long"
+
+test "a check's last words don't seem to cover a bound" {
+  reference = number_with("reference", [digits])
+  expect say_either(reference, [:less_than(n(5)), passes(digits, 8)])
+    == `Reference either is less than 5 or is 8 digits long, and country is "France".`
+  expect say_either(reference, [:missing, passes(digits, 8)])
+    == `Reference is either missing or 8 digits long, and country is "France".`
+}
+
+test "a check's last words don't seem to cover a single value" {
+  overdue = "is more than <value> days overdue"
+  expect say_either(number_with("balance", [overdue]), [:equal(n(0)), passes(overdue, 30)])
+    == `Balance either is 0 or is more than 30 days overdue, and country is "France".`
+}
