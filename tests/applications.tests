@@ -178,7 +178,11 @@ fn draw_field(at: Int, allows_loose: Bool) -> Field {
       },
       CheckPhrases {
         name: "near",
-        passes: sim.one_of(["lies near <value>", "lies near <value>", "isn't far off <value>"]),
+        passes: sim.one_of([
+          "lies near <value>",
+          "is near <value> by road",
+          "isn't far off <value>",
+        ]),
         does_not_pass: if draw_is_loose(allows_loose) {
           "is far, from <value>"
         } else {

@@ -5,7 +5,17 @@ import plainwords { Field, Phrase }
 
 pub type Meaning = built_in(Phrase) | passes(Text) | does_not_pass(Text)
 
-pub data Wording { template: Text, meaning: Meaning }
+// `is_own` says that the application chose the words.
+pub data Wording { template: Text, meaning: Meaning, is_own: Bool = true }
+
+pub fn Wording.has_value(self) -> Bool { shows_value(@template) }
+
+// Whether the application's words go on after the value, as in "is 8 digits long".
+pub fn Wording.has_words_after_value(self) -> Bool {
+  @is_own and @has_value() and not shows_value(@template.words().last() else "")
+}
+
+fn shows_value(words: Str) -> Bool { words.bytes.any(byte => byte == '<' or byte.is_digit()) }
 
 // Whether the words deny something, whatever they stand for.
 pub fn Wording.sounds_negative(self) -> Bool {
@@ -24,6 +34,7 @@ pub fn topic_of(field: Field, shared: Map<Phrase, Text> = Map()) -> Topic {
       else shared.get(phrase)
       else english(phrase, is_date: field.kind is :date),
     meaning: :built_in(phrase),
+    is_own: field.phrases.has(phrase) or shared.has(phrase),
   })
 
   passes =

@@ -92,6 +92,7 @@ fn Reader.item(edit self) -> Condition {
 fn Reader.marked(edit self, joiner: Str, verb: Str) -> Condition {
   has_own_subjects = @is_at_subject()
   var parts = List<Condition>(), is_last = false, has_bare_value = false
+  var with_values = List<Wording>()
   loop {
     if has_own_subjects { expect @eat_subject() }
 
@@ -104,12 +105,19 @@ fn Reader.marked(edit self, joiner: Str, verb: Str) -> Condition {
     begins_with_value = said.starts_with("<") or not start.trim()[0].is_letter()
     expect not (has_bare_value and begins_with_value)
     if said == "<value>" { has_bare_value = true }
+    if wording.has_value() { with_values.push(wording) }
     if is_last { break }
 
     // The "or" of a list could be taken for the group's.
     expect not wording.template.contains("<values>")
     is_last = @eat_joiner(joiner)
     expect is_last or @eat(", ")
+  }
+
+  // Under one "is", the words after a value could be about any other, as in "is either less than 5
+  // or 8 digits long".
+  if verb == "is " and with_values.size > 1 {
+    expect not with_values.any(wording => wording.has_words_after_value())
   }
 
   // Whatever follows has to be something that couldn't continue the group.

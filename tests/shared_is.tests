@@ -1,7 +1,7 @@
 // When a marked group says "is" once, and when each of its parts says its own.
 
 import plainwords {
-  Check, CheckPhrases, Comparison, Condition, Field, PhraseTable, Unit, Value, explain,
+  Check, CheckPhrases, Comparison, Condition, Field, Phrase, PhraseTable, Unit, Value, explain,
 }
 
 const country = Field { name: "country", subject: "country", kind: :text, can_be_missing: false }
@@ -39,4 +39,38 @@ test "a check's last words don't seem to cover a single value" {
   overdue = "is more than <value> days overdue"
   expect say_either(number_with("balance", [overdue]), [:equal(n(0)), passes(overdue, 30)])
     == `Balance either is 0 or is more than 30 days overdue, and country is "France".`
+}
+
+// What a reader finds in a phrase.
+type Reading = no_value | ends_with_value | words_after_value
+
+const readings: List<(Text, Reading)> = [
+  ("is odd", :no_value),
+  ("is on the list", :no_value),
+  ("is near <value>", :ends_with_value),
+  ("is approx. <value>.", :ends_with_value),
+  ("is close (to <value>) ", :ends_with_value),
+  ("is like <value>\u{200b}", :ends_with_value),
+  ("is over 18", :ends_with_value),
+  ("is over 1.5", :ends_with_value),
+  ("is as of 2027-03-01", :ends_with_value),
+  ("is at most <value> digits long", :words_after_value),
+  ("is over <value>kg", :words_after_value),
+  ("is up <value>%", :words_after_value),
+  ("is rated <value>/10", :words_after_value),
+  ("is due <value> (net)", :words_after_value),
+  ("is over 30 days overdue", :words_after_value),
+  ("is over 5kg", :words_after_value),
+  ("is under \u{ff15} 年", :words_after_value),
+  ("is within 3 miles of <value>", :words_after_value),
+  ("is within <value> km of depot 7", :words_after_value),
+]
+
+test "two checks share their 'is' unless the words after one's value could cover the other's" {
+  ((first, one), (second, other)) = (each(readings), each(readings))
+  if first == second { return }
+
+  text = say_either(number_with("code", [first, second]), [passes(first, 1), passes(second, 2)])
+  could_cover = not [one, other].has(:no_value) and [one, other].has(:words_after_value)
+  expect text.starts_with(if could_cover { "Code either is " } else { "Code is either " })
 }
