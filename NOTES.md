@@ -21,7 +21,7 @@ Rules 1 to 4 hold of the reasons too, taken as a rule of their own. Rules 1 and 
 - Length alone never makes an outline. But the test for a sentence is cautious, so a few conditions that a careful reader could follow as one become outlines.
 - A range always says whether its ends are included, so it's "between 18 and 65 inclusive", and never a bare "between 18 and 65".
 - "Either A or B" also accepts a case where both are true.
-- A marked group says "is" once, as in "is either missing or 5", unless two of its parts would then begin with a value. So it's "either is 2027-03-01 or is 2027-06-01 at the earliest". The digits in a phrase such as "is 3 digits long" count as a value.
+- A marked group says "is" once, as in "is either missing or 5", unless two of its parts would then begin with a value. So it's "either is 2027-03-01 or is 2027-06-01 at the earliest". Each part also says its own "is" if two have values, and a check or a replaced phrase goes on after its value, whichever part comes first. A sign such as "%" counts as going on, but a full stop, a closing bracket, a unit and a built-in phrase's words don't. The digits in a phrase such as "is 3 digits long" count as a value, and a range or a list is one value.
 - A group's fields come in order of first mention, and then its subgroups. For one field, "missing" or "present" comes first, then single values in ascending order, then ranges, then the application's checks. A sentence moves a marked group to the end.
 - Choices are listed in the order of their codes, and not their labels.
 - A part is left out if merging shows that it's always true or always false, and it can't affect the answer. If the whole is, the text is "Every case matches" or "No case matches". An empty `all_of` is true, and an empty `any_of` is false.

@@ -1,7 +1,8 @@
 // When a marked group says "is" once, and when each of its parts says its own.
 
 import plainwords {
-  Check, CheckPhrases, Comparison, Condition, Field, Phrase, PhraseTable, Unit, Value, explain,
+  Bound, Check, CheckPhrases, Comparison, Condition, Field, Phrase, PhraseTable, Unit, Value,
+  explain,
 }
 
 const country = Field { name: "country", subject: "country", kind: :text, can_be_missing: false }
@@ -73,4 +74,49 @@ test "two checks share their 'is' unless the words after one's value could cover
   text = say_either(number_with("code", [first, second]), [passes(first, 1), passes(second, 2)])
   could_cover = not [one, other].has(:no_value) and [one, other].has(:words_after_value)
   expect text.starts_with(if could_cover { "Code either is " } else { "Code is either " })
+}
+
+fn code_with(phrase: Phrase, template: Str) -> Field {
+  Field { ..number_with("code", []), phrases: Map.of_pairs([(phrase, Text(template))]) }
+}
+
+test "a replaced phrase's last words count as a check's do" {
+  expect say_either(code_with(:more_than, "is over <value> net"), [:equal(n(1)), :more_than(n(5))])
+    == `Code either is 1 or is over 5 net, and country is "France".`
+}
+
+test "'both' says each 'is' too, even before a list" {
+  code = code_with(:none_of, "is none of <values> net")
+  rule = Condition.all_of([:field("code", :at_least(n(1))), :field("code", :none_of([n(2), n(3)]))])
+  expect explain(:any_of([rule, french]), PhraseTable([code, country]), :sql)
+    == :sentence(`Code both is at least 1 and is none of 2 or 3 net, or country is "France".`)
+}
+
+const teens = Comparison.between(
+  Bound { value: n(13), is_included: true },
+  Bound { value: n(19), is_included: true },
+)
+
+test "a range is one value, and built-in words and units still share their 'is'" {
+  (field, words) = each(
+    (number_with("code", []), "is either 1 or between 13 and 19 inclusive"),
+    (
+      code_with(:between_including_both, Phrase.between_including_both.usual),
+      "is either 1 or between 13 and 19 inclusive",
+    ),
+    (
+      Field { ..number_with("code", []), kind: :number(Unit { after: " kg" }) },
+      "is either 1 kg or between 13 kg and 19 kg inclusive",
+    ),
+    (
+      code_with(:between_including_both, "is from <low> through <high>"),
+      "is either 1 or from 13 through 19",
+    ),
+    (
+      code_with(:between_including_both, "is from <low> through <high> net"),
+      "either is 1 or is from 13 through 19 net",
+    ),
+  )
+
+  expect say_either(field, [:equal(n(1)), teens]) == "Code {words}, and country is \"France\"."
 }

@@ -6,6 +6,7 @@ import ../logic/missing { led_by, seems_to_accept_missing, spelled_out }
 import ../logic/predicate { Predicate }
 import ../logic/simplify { Clause, Simplified, simplified }
 import ./denials { sounds_true_of_missing }
+import ./ending { Ending, ending_of }
 import ./form { Form, form_of }
 import ./phrases { Field, PhraseTable }
 import ./vetting { ConditionError, is_describable, vet }
@@ -13,7 +14,7 @@ import ./wording { worded }
 
 // Each phrase is somewhere under one `about`, which has its subject. Only a whole draft can be an
 // empty group.
-pub type Draft = phrase(Text, Form) | about(Text, Draft) | group(Joiner, List<Draft>)
+pub type Draft = phrase(Text, Form, Ending) | about(Text, Draft) | group(Joiner, List<Draft>)
 
 pub fn drafted(condition: Condition, phrase_table: PhraseTable, logic: Logic) -> Draft
     fails ConditionError {
@@ -53,7 +54,11 @@ fn phrases_of(predicate: Predicate, field: Field, plain_codes: Set<Text>) -> Dra
 
   match predicate {
     :group(joiner, parts) => :group(joiner, parts.map(part => phrases_of(part, field, plain_codes)))
-    :leaf(comparison) => :phrase(worded(field, comparison, plain_codes), form_of(field, comparison))
+    :leaf(comparison) => :phrase(
+      worded(field, comparison, plain_codes),
+      form_of(field, comparison),
+      ending_of(field, comparison),
+    )
   }
 }
 
@@ -93,7 +98,7 @@ pub spec fn Draft.states(self, tree: Simplified, phrase_table: PhraseTable) -> B
         inner.is_wording_of(said, field, phrase_table.plain_codes(clause.field))
           and reads_as(said, clause, field)
       }
-    :phrase(_, _) => false
+    :phrase(_, _, _) => false
   }
 }
 
@@ -124,7 +129,7 @@ spec fn Draft.is_wording_of(
       and own_joiner == joiner
       and drafts.size == parts.size
       and every i in 0..drafts.size { drafts[i].is_wording_of(parts[i], field, plain_codes) }
-    :phrase(words, form) => predicate is :leaf(comparison)
+    :phrase(words, form, _) => predicate is :leaf(comparison)
       and worded(field, comparison, plain_codes) returns _
       and form_of(field, comparison) returns _
       and words == worded(field, comparison, plain_codes)

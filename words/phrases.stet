@@ -66,7 +66,10 @@ pub data Field {
 }
 
 pub fn Field.template(self, phrase: Phrase) -> Str {
-  if @phrases.get(phrase) is some(own) { return own }
+  if @phrases.get(phrase) is some(own) { own } else { @built_in(phrase) }
+}
+
+internal fn Field.built_in(self, phrase: Phrase) -> Str {
   if @kind is :date { phrase.for_dates() } else { phrase.usual }
 }
 
