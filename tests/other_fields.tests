@@ -1,8 +1,10 @@
 // A phrase mustn't read as a condition on another field.
 
+import sim
 import plainwords {
-  Check, CheckPhrases, Condition, Field, PhraseTable, TableError, Unit, Value, explain,
+  Check, CheckPhrases, Condition, Field, Phrase, PhraseTable, TableError, Unit, Value, explain,
 }
+import ./glossary { topic_of }
 
 fn text_field(subject: Str) -> Field { Field { name: subject, subject, kind: :text } }
 
@@ -40,4 +42,80 @@ test "a phrase or a subject that only begins with another subject is accepted" {
 
   expect explain(rule, phrase_table, :two_valued)
     == :sentence(`Email matches "x" and email domain is "y".`)
+}
+
+// Subjects and phrases are drawn from so few words that they often run into each other.
+const nouns: List<Text> = ["email", "domain", "matches"]
+const verbs: List<Text> = ["is", "has", "matches", "island"]
+
+fn draw_nouns(count: Size) -> List<Text> { List.filled_by(count, _ => sim.one_of(nouns)) }
+
+fn draw_phrase(end: Str) -> Text {
+  (draw_nouns(Sim.below(3)) + [sim.one_of(verbs), Text(end)]).join(" ")
+}
+
+fn draw_fields() -> List<Field> {
+  subjects = Set.of(List.filled_by(3, _ => draw_nouns(1 + Sim.below(2)).join(" ")))
+  subjects.map(subject => Field {
+    ..with_check(subject, draw_phrase("set")),
+    can_be_missing: false,
+    phrases: if Sim.below(2) == 0 {
+      Map()
+    } else {
+      Map.of_pairs([(Phrase.equal, draw_phrase("<value>"))])
+    },
+  })
+}
+
+test "if a table is accepted, different rules have different texts" {
+  for _ in 0..20 {
+    fields = draw_fields()
+    phrase_table = PhraseTable(fields) catch _ { continue }
+
+    var parts = List<Condition>()
+    for field in fields {
+      parts.push(:field(field.name, :equal(:text("x"))))
+      parts.push(:field(field.name, :passes(Check { name: "own" })))
+    }
+
+    var rules = copy parts
+    for at, first in parts {
+      for second in parts[at + 1..] { rules.push(:all_of([first, second])) }
+    }
+
+    texts = rules.map(rule => "{explain(rule, phrase_table, :sql)}")
+    expect Set.of(texts).keys() == texts
+  }
+}
+
+// The model, which has each field's name with each of its phrases that could mislead.
+fn misleading_phrases(fields: [Field]) -> List<(Text, Text)> {
+  var found = List<(Text, Text)>()
+  for field in fields {
+    others = fields.filter(other => other.name != field.name)
+    openings = others.flat_map(other => topic_of(other).wordings
+      .map(wording => { "{other.subject} {wording.template.cut(' ').0} " }))
+
+    for wording in topic_of(field).wordings {
+      lines = ["{wording.template} ", "{field.subject} {wording.template} "]
+      if lines.any(line => openings.any(opening => line.starts_with(opening))) {
+        found.push((field.name, wording.template))
+      }
+    }
+  }
+
+  found
+}
+
+test "a table is refused just when a phrase begins like a condition on another field" {
+  for _ in 0..20 {
+    fields = draw_fields()
+    misleading = misleading_phrases(fields)
+    _ = PhraseTable(fields) catch e {
+      expect misleading.has((e.field, e.words))
+      continue
+    }
+
+    expect misleading == []
+  }
 }
