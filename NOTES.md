@@ -36,6 +36,7 @@ Rules 1 to 4 hold of the reasons too, taken as a rule of their own. Rules 1 and 
 - A plain label is spelled just as the table spells it, with nothing escaped. A field that isn't a choice may prefer plain labels, to no effect.
 - A label that keeps its quote marks doesn't make an outline. In deciding whether it reads as a phrase, punctuation around it is ignored, as in "(missing)". The built-in phrases count even if they're replaced or the field is never missing, but those for bounds don't, so "at least 5 years" is plain. Each side of a phrase such as "is blank or unknown" counts too, if the phrase is for missing or present, or if a list of labels could spell it.
 - Words in the phrase table read alike if they differ only in case, in how much space is between them, or in characters that don't show, such as a soft hyphen. So the labels "Mb" and "MB" are refused together. A character that doesn't show can't hide a joiner either, and nor do full-width letters.
+- A phrase that reads as a condition on another field is reported after any other fault in the table. A subject's punctuation counts there, so "tax" and "tax %" can share a table, and the phrases for bounds don't count on a text or a choice. A subject can begin like such a condition by itself, as "email domain" does if email has the check "domain ends with <value>". The refusal then names that check, since rewording it helps. For "email is valid" beside "email", it names the subject.
 - The first letter is capitalized if it's a Latin one, unless the first word has capitals of its own, as "iPhone" does. So "β level" stays as it is, but "mg per dose" becomes "Mg per dose".
 - A sentence that ends with an abbreviation, such as "lbs.", gets no second full stop.
 - The reasons for a verdict start from the simplified rule. At every level they keep all the parts that the case fails if it was rejected, or meets if it was accepted. What's left is merged, worded and laid out as a rule of its own, so it states what the rule asks for, and never its opposite.

@@ -98,7 +98,11 @@ fn misleading_phrases(fields: [Field]) -> List<(Text, Text)> {
 
     for wording in topic_of(field).wordings {
       lines = ["{wording.template} ", "{field.subject} {wording.template} "]
-      if lines.any(line => openings.any(opening => line.starts_with(opening))) {
+      begins_like_other = lines.any(line => openings.any(opening => line.starts_with(opening)))
+
+      // It's the same clash if another field's conditions all begin as this phrase's do.
+      start = "{field.subject} {wording.template.cut(' ').0} "
+      if begins_like_other or others.any(other => "{other.subject} ".starts_with(start)) {
         found.push((field.name, wording.template))
       }
     }
@@ -117,5 +121,88 @@ test "a table is refused just when a phrase begins like a condition on another f
     }
 
     expect misleading == []
+  }
+}
+
+fn refusal_of(fields: List<Field>, phrases: Map<Phrase, Text> = Map()) -> Text? {
+  _ = PhraseTable(fields, phrases) catch e { return "{e}" }
+  none
+}
+
+test "case, spacing and what doesn't show can't hide the other field" {
+  words = each(
+    "Country IS <value>",
+    " country \u{a0}is <value>",
+    "coun\u{ad}try is <value>",
+    "\u{ff43}ountry is <value>",
+    "country is: <value>",
+    "country is",
+  )
+
+  expect refusal_of([text_field("country"), with_check("employer", words)])
+    == "in the phrases for employer, \"{words}\" reads as a condition on another field"
+}
+
+test "a check's opposite counts, and so does a phrase that the table replaces" {
+  abroad = CheckPhrases { name: "home", passes: "is local", does_not_pass: "country is foreign" }
+  employer = text_field("employer")
+  expect PhraseTable([
+    text_field("country"),
+    Field { ..employer, checks: [abroad] },
+  ]) fails TableError { field: "employer", words: "country is foreign", .. }
+
+  shared = Map.of_pairs([(Phrase.missing, Text("country is unknown"))])
+  expect PhraseTable([text_field("country"), employer], shared) fails TableError {
+    field: "employer",
+    words: "country is unknown",
+    ..,
+  }
+}
+
+test "the first word of the other field's phrase may be a sign, or have an apostrophe" {
+  (own, similar) =
+    each(("= <value>", "<value>"), ("can't ship", "can ship"), ("<value> up", "value up"))
+  country = with_check("country", own)
+  expect refusal_of([country, with_check("employer", "country {own}")]) is not none
+  expect refusal_of([country, with_check("employer", "country {similar}")]) is none
+}
+
+test "a table is accepted if no phrase that it can use begins like that" {
+  expect refusal_of([text_field("tax"), text_field(each("tax %", "tax (%)", "#tax", "tax issue"))])
+    is none
+  expect refusal_of([text_field("area m2"), text_field("area m²")]) is none
+  expect refusal_of([with_check("country", "country is <value>")]) is none
+  expect refusal_of([text_field("country"), with_check("employer", "says country is <value>")])
+    is none
+
+  count = Field { name: "count", subject: "count", kind: :number(Unit {}) }
+  bound = Map.of_pairs([(Phrase.at_least, Text("count is at least <value>"))])
+  expect refusal_of([count, text_field("name")], bound) is none
+}
+
+test "any other fault in the table is reported first" {
+  fields: List<Field> = [
+    text_field("country"),
+    with_check("employer", "country is <value>"),
+    text_field(" "),
+  ]
+  expect PhraseTable(fields) fails TableError { reason: :blank, .. }
+}
+
+test "if a subject begins like a condition on another field, the refusal names what to reword" {
+  fields: List<Field> = [
+    with_check("email domain", "is free"),
+    with_check("email", "domain ends with <value>"),
+  ]
+  expect PhraseTable(each(fields, fields.reversed())) fails TableError {
+    field: "email",
+    words: "domain ends with <value>",
+    ..,
+  }
+
+  expect PhraseTable([text_field("email"), text_field("email is valid")]) fails TableError {
+    field: "email is valid",
+    words: "email is valid",
+    ..,
   }
 }

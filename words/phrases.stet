@@ -2,6 +2,7 @@
 
 import unicode
 import ./labels { may_be_plain, plain_codes_of }
+import ./openings { vet_openings }
 
 pub const value_slot = "<value>"
 pub const values_slot = "<values>"
@@ -77,13 +78,28 @@ pub fn Field.check(self, name: Str) -> read CheckPhrases? {
   @checks.first_where(check => check.name == name)
 }
 
+// A field that can't have bounds never uses their phrases.
+fn Field.usable_phrases(self) -> List<Phrase> {
+  Phrase.all.filter(phrase => @kind.can_have_bounds() or not phrase.is_bound())
+}
+
+internal fn Field.usable_templates(self) -> List<Str> {
+  var templates = @usable_phrases().map(phrase => @template(phrase))
+  for check in @checks {
+    templates.extend([check.passes[..], check.does_not_pass[..]])
+  }
+
+  templates
+}
+
 pub data TableError { field: Text, words: Text, reason: TableFault }
 
-pub table TableFault | complaint: Str {
-  blank              | "is blank"
-  unprintable        | "has a line break or a control character"
-  wrong_slots        | "lacks a placeholder that it needs, or has one too many"
-  repeated           | "is used for two different things"
+pub table TableFault  | complaint: Str {
+  blank               | "is blank"
+  unprintable         | "has a line break or a control character"
+  wrong_slots         | "lacks a placeholder that it needs, or has one too many"
+  repeated            | "is used for two different things"
+  about_another_field | "reads as a condition on another field"
 }
 
 TableError is Shown {
@@ -129,6 +145,7 @@ pub fn PhraseTable.new(fields: [Field], phrases: Map<Phrase, Text> = Map()) -> P
     by_name[field.name] = field
   }
 
+  vet_openings(by_name)
   PhraseTable { plain_codes_by_name: plain_codes_of(by_name), fields: by_name }
 }
 
@@ -182,8 +199,7 @@ fn Field.vet_phrases(self) {
 fn Field.vet_checks(self) {
   claim if succeeds { @has_legible_checks() }
 
-  usable = Phrase.all.filter(phrase => @kind.can_have_bounds() or not phrase.is_bound())
-  var templates = Set.of(usable.map(phrase => reading_key(@template(phrase))))
+  var templates = Set.of(@usable_phrases().map(phrase => reading_key(@template(phrase))))
   var check_names = Set<Text>()
   for check in @checks {
     if check_names.has(check.name) { @refuse(check.name, :repeated) }
