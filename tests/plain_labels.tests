@@ -147,6 +147,17 @@ test "a label can't pass for a missing value, or for a denial" {
   expect decision.facts.map(fact => fact.text) == [`form is "missing"`]
 }
 
+test "a label with the word 'missing' doesn't suggest that a missing value passes" {
+  status = choice("status", [
+    ("A", "absent"),
+    ("E", "employed"),
+    ("M", "Missing/Unknown"),
+    ("N", "missing data"),
+  ])
+  expect say(one_of("status", ["A", "E", "M", "N"]), PhraseTable([status]))
+    == `Status is one of absent, employed, "Missing/Unknown", or "missing data".`
+}
+
 test "a label can't pass for a condition on another field" {
   reason = choice("reason", [("F", "fraud"), ("R", "employment is retired")])
   expect say(one_of("reason", ["F", "R"]), PhraseTable([reason, employment]))
