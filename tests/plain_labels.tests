@@ -4,6 +4,8 @@ import plainwords {
   Case, Check, CheckPhrases, Condition, Entry, Field, Logic, PhraseTable, Unit, Value, explain,
   explain_case, outline,
 }
+import sim
+import unicode
 import ./applications { Application, draw_application }
 
 fn choice(name: Str, labels: List<(Text, Text)>) -> Field {
@@ -156,6 +158,39 @@ test "a label with the word 'missing' doesn't suggest that a missing value passe
   ])
   expect say(one_of("status", ["A", "E", "M", "N"]), PhraseTable([status]))
     == `Status is one of absent, employed, "Missing/Unknown", or "missing data".`
+}
+
+const gaps: List<Char> = " /-_()[]:.!?*#'+=~—…’«»·。\u{ff0f}\u{ff08}".char_list()
+
+fn draw_capitals(word: Str) -> Text {
+  Text.from_chars(word.chars.map(char => if Sim.below(2) == 0 {
+    char
+  } else {
+    unicode.upper_char(char)
+  }))
+}
+
+// Every other piece is between quote marks.
+fn outside_quotes(text: Str) -> Text {
+  pieces = text.replace(`\\`, "").replace(`\"`, "").split('"').list()
+  pieces.chunks(2).map(pair => pair[0]).join(" ")
+}
+
+test "no label puts the word 'missing' outside quote marks, in a rule, a reason or a fact" (
+  before: Text,
+  after: Text,
+) {
+  start = each("", "{before}{sim.one_of(gaps)}")
+  end = each("", "{sim.one_of(gaps)}{after}")
+  label = "{start}{draw_capitals("missing")}{end}"
+  if label.chars.any(char => char.is_unsafe_to_print()) { return }
+
+  field = Field { ..country, kind: :choice(Map.of_pairs([("X", label), ("Y", Text("Spain"))])) }
+  rule = each(equals("country", "X"), one_of("country", ["X", "Y"]), borders(:text("X")))
+  decision = explain_case(rule, PhraseTable([field]), :two_valued, case_of([("country", "X")]))
+  for text in [say(rule, PhraseTable([field])), "{decision}"] {
+    expect not outside_quotes(text).lower_ascii().contains("missing")
+  }
 }
 
 test "a label can't pass for a condition on another field" {
