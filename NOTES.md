@@ -1,7 +1,7 @@
 # Notes
 
 ## Open questions about the spec
-- **Is it right that a few labels keep their quote marks, though their field prefers plain ones?** Without them, `Status is missing` or `one of Spain or Trinidad and Tobago` would break rules 1 to 3, which outrank the preference. So we quote just those labels, and the field's others stay plain. Such a label is quoted wherever it's shown, even in `Country is "Trinidad and Tobago"`, since a label such as "employed or retired" misleads even alone, and we can't tell the two sorts apart. The alternative is to refuse the table, so that its author rewords the label.
+None.
 
 ## Rules that must always hold
 1. What I read accepts exactly the cases that my rule accepts.
@@ -34,7 +34,7 @@ Rules 1 to 4 hold of the reasons too, taken as a rule of their own. Rules 1 and 
 - Numbers are never rounded, and have no separators for thousands. Dates are written as 2027-03-01. A check's numeric operand has no unit. A minus sign goes before the unit, as in "-$9.50", even if that's a word, as in "-level 1".
 - Inside a quoted text, double quote marks and their lookalikes, backslashes, line breaks, invisible characters and unusual spaces are escaped. Some scripts and emoji need zero-width joiners, non-joiners, variation selectors and the wide space, so those are left alone after anything but ASCII or a Latin, Greek or Cyrillic letter. In a quoted label, only the quote marks and backslashes are escaped.
 - A plain label is spelled just as the table spells it, with nothing escaped. A field that isn't a choice may prefer plain labels, to no effect.
-- A label that keeps its quote marks doesn't make an outline. In deciding whether it reads as a phrase, punctuation around it is ignored, as in "(missing)". The built-in phrases count even if they're replaced or the field is never missing, but those for bounds don't, so "at least 5 years" is plain. Each side of a phrase such as "is blank or unknown" counts too, if the phrase is for missing or present, or if a list of labels could spell it.
+- A label that could be misread keeps its quote marks wherever it's shown, even alone, and its table isn't refused. It doesn't make an outline. In deciding whether it reads as a phrase, punctuation around it is ignored, as in "(missing)". The built-in phrases count even if they're replaced or the field is never missing, but those for bounds don't, so "at least 5 years" is plain. Each side of a phrase such as "is blank or unknown" counts too, if the phrase is for missing or present, or if a list of labels could spell it.
 - Words in the phrase table read alike if they differ only in case, in how much space is between them, or in characters that don't show, such as a soft hyphen. So the labels "Mb" and "MB" are refused together. A character that doesn't show can't hide a joiner either, and nor do full-width letters.
 - A phrase that reads as a condition on another field is reported after any other fault in the table. A subject's punctuation counts there, so "tax" and "tax %" can share a table, and the phrases for bounds don't count on a text or a choice. A subject can begin like such a condition by itself, as "email domain" does if email has the check "domain ends with <value>". The refusal then names that check, since rewording it helps. For "email is valid" beside "email", it names the subject.
 - The first letter is capitalized if it's a Latin one, unless the first word has capitals of its own, as "iPhone" does. So "β level" stays as it is, but "mg per dose" becomes "Mg per dose".

@@ -45,6 +45,7 @@ fn codes_that_read_well(field: Field, labels: Map<Text, Text>, openings: Opening
   for code, label in labels {
     key = key_of(label)
     could_mislead = could_group(label)
+      or suggests_missing(key)
       or could_pass_for_phrase(key, mix_ups)
       or has_statement(key, openings)
       or has_misleading_end(key, keys)
@@ -53,6 +54,9 @@ fn codes_that_read_well(field: Field, labels: Map<Text, Text>, openings: Opening
 
   codes
 }
+
+// "Status is missing data" would seem to let a missing status through.
+fn suggests_missing(key: Str) -> Bool { words_of(key).has("missing") }
 
 // A colon ends the headings of an outline, and a full stop could be the sentence's own.
 fn has_misleading_end(key: Str, keys: Set<Text>) -> Bool {

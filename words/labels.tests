@@ -54,6 +54,17 @@ test "case, spacing, punctuation and what doesn't show can't hide a phrase" {
   )
 }
 
+test "a label with the word 'missing' is quoted, even if the field is never missing" {
+  label = each(
+    "missing in action",
+    "non-missing",
+    "data_MISSING",
+    "mis\u{ad}sing data",
+    "\u{ff4d}issing data",
+  )
+  expect not is_plain(label, each(status, Field { ..status, can_be_missing: false }))
+}
+
 test "a label that only resembles a phrase is plain" {
   expect is_plain(
     each(
@@ -62,7 +73,9 @@ test "a label that only resembles a phrase is plain" {
       "none",
       "one",
       "presenter",
-      "missing in action",
+      "dismissing",
+      "missingness",
+      "absent",
       "Isle of Man",
       "Andorra",
       "St. Lucia",
