@@ -1,7 +1,12 @@
 // Checks `explain_case` on drawn applications, against a plain model and by reading its English.
 
-import plainwords { Case, Comparison, Condition, Logic, explain, explain_case, simplify }
+import plainwords {
+  Case, Check, CheckPhrases, Comparison, Condition, Decision, Entry, Field, Logic, PhraseTable,
+  explain, explain_case, simplify,
+}
+import sim
 import ./applications { Application, draw_application }
+import ./glossary { Topic, topic_of }
 import ./reader { read_back }
 
 type Depth = Int where 1 <= it <= 4
@@ -78,27 +83,101 @@ test "the reasons, read as English, are enough, and have no part that goes the o
   }
 }
 
-test "the facts, read as English, are the case's values in the order of the reasons' text" (
+// Each comparison in a condition, with its field.
+fn comparisons_of(condition: Condition) -> List<(Text, Comparison)> {
+  match condition {
+    :all_of(parts) | :any_of(parts) => parts.flat_map(comparisons_of)
+    :negated(inner) => comparisons_of(inner)
+    :field(name, comparison) => [(name, comparison)]
+  }
+}
+
+// The model, which says what the facts about one field should come to. The reader gives every check
+// as `:passes`, and keeps the order of the text.
+fn truths_about(name: Str, reasons: Condition, case: Case) -> List<Condition> {
+  entry = case.get(name) else return [:field(name, :missing)]
+  said = comparisons_of(reasons)
+    .filter(((field, comparison)) => field == name and comparison is not :missing | :present)
+    .map(pair => pair.1)
+  yes_or_no = said.filter(comparison => comparison is :passes(Check { operand: none, .. }))
+
+  var truths = List<Condition>()
+  if yes_or_no.is_empty() or yes_or_no != said { truths.push(:field(name, :equal(entry.value))) }
+  for comparison in yes_or_no {
+    passes = Condition.field(name, comparison)
+    failed = Condition.all_of([:field(name, :present), :negated(passes)])
+    truths.push_unique(if comparison.holds(entry) { passes } else { simplify(failed, :two_valued) })
+  }
+
+  truths
+}
+
+fn expect_true_facts(decision: Decision, case: Case, topics: [Topic]) {
+  reasons = read_back("{decision.reasons}", topics, is_lenient: false)
+  truths = fields_of(reasons).flat_map(name => truths_about(name, reasons, case))
+  expect decision.facts.map(fact => fact.field) == truths.flat_map(fields_of)
+  for at, fact in decision.facts {
+    // If a table words a list as "is <values>", then "is 5" is also a list of one.
+    understood = read_back(fact.text, topics, is_lenient: false)
+    expect simplify(understood, :two_valued) == truths[at]
+    expect understood.accepts(case, :two_valued)
+  }
+}
+
+test "the facts, read as English, are the case's values and checks in the order of the reasons' text" (
   logic: Logic,
   depth: Depth,
 ) {
   app = draw_application()
   for _ in 0..10 {
     case = app.draw_case()
-    decision =
-      explain_case(app.draw_condition(depth, field_count: 3), app.phrase_table, logic, case)
-    reasons = read_back("{decision.reasons}", app.topics, is_lenient: false)
-    expect decision.facts.map(fact => fact.field) == fields_of(reasons)
-    for fact in decision.facts {
-      truth: Comparison = if case.get(fact.field) is some(entry) {
-        :equal(entry.value)
-      } else {
-        :missing
-      }
+    rule = app.draw_condition(depth, field_count: 3)
+    expect_true_facts(explain_case(rule, app.phrase_table, logic, case), case, app.topics)
+  }
+}
 
-      // If a table words a list as "is <values>", then "is 5" is also a list of one.
-      understood = read_back(fact.text, app.topics, is_lenient: false)
-      expect simplify(understood, :two_valued) == :field(fact.field, truth)
-    }
+const flags: List<Check> = ["red", "big", "new", "hot"].map(name => Check { name })
+
+const flagged_fields: List<Field> = ["car", "van"].map(name => Field {
+  name,
+  subject: name,
+  kind: :text,
+  checks: flags.map(flag => CheckPhrases {
+    name: flag.name,
+    passes: if flag.name == "hot" { "is warm or hot" } else { "is {flag.name}" },
+    does_not_pass: "is not {flag.name}",
+  }),
+})
+
+fn draw_flagged_rule(depth: Size, field_count: Int) -> Condition {
+  if depth == 0 or Sim.below(3) == 0 {
+    return :field(flagged_fields[Sim.below(field_count)].name, match Sim.below(10) {
+      0 => sim.one_of([Comparison.missing, :present, :equal(:text("A"))])
+      1 | 2 => :does_not_pass(sim.one_of(flags))
+      else => :passes(sim.one_of(flags))
+    })
+  }
+
+  parts = List.filled_by(2 + Sim.below(2), _ => draw_flagged_rule(depth - 1, field_count))
+  if Sim.below(2) == 0 { :all_of(parts) } else { :any_of(parts) }
+}
+
+// Drawn applications have only one check with no operand, so they can't show the order of several.
+test "the facts for many yes-or-no checks are in the order of the text, in a sentence or an outline" (
+  logic: Logic,
+) {
+  phrase_table = PhraseTable(flagged_fields)
+  topics = flagged_fields.map(field => topic_of(field))
+  for _ in 0..30 {
+    case: Case = Map.of(
+      flagged_fields.filter(_ => Sim.below(6) != 0),
+      field => (
+        field.name,
+        Entry { value: :text(""), passed: flags.filter(_ => Sim.below(2) == 0) },
+      ),
+    )
+
+    rule = draw_flagged_rule(depth: 2 + Sim.below(2), field_count: 1 + Sim.below(2))
+    expect_true_facts(explain_case(rule, phrase_table, logic, case), case, topics)
   }
 }
