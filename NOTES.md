@@ -14,6 +14,7 @@ None.
 8. A rejection never lists a part that the case meets, and an acceptance never lists one that it fails. All that a group says about one field is one part.
 9. Plain labels never change a verdict.
 10. Only a field that asks for plain labels gets them. Asking changes nothing but the quoting of that field's labels, and never whether a table is accepted.
+11. Every fact is true of the case.
 
 Rules 1 to 4 hold of the reasons too, taken as a rule of their own. Rules 1 and 3 have two limits, which README.md states: texts that only look alike, and joiners that we don't know.
 
@@ -40,6 +41,6 @@ Rules 1 to 4 hold of the reasons too, taken as a rule of their own. Rules 1 and 
 - The first letter is capitalized if it's a Latin one, unless the first word has capitals of its own, as "iPhone" does. So "β level" stays as it is, but "mg per dose" becomes "Mg per dose".
 - A sentence that ends with an abbreviation, such as "lbs.", gets no second full stop.
 - The reasons for a verdict start from the simplified rule. At every level they keep all the parts that the case fails if it was rejected, or meets if it was accepted. What's left is merged, worded and laid out as a rule of its own, so it states what the rule asks for, and never its opposite.
-- There's one fact for each field that the reasons mention, in the order of their text. It uses the field's phrase for being equal or missing, and writes the value as a rule does. A code with no label reads `has the unlisted code "DE"`.
+- Each field's facts stay together, and fields and checks come in the order of the reasons' text. The fact for a value uses the field's phrase for being equal or missing, and writes the value as a rule does. A code with no label reads `has the unlisted code "DE"`.
 - Reasons that come to every case or to no case have no facts, and print as one line with the verdict.
 - A bad condition is refused whatever the case. Otherwise a case is refused for the first field in the condition as given that has a value of the wrong type, or is missing and can't be. Fields that the condition doesn't mention are ignored.

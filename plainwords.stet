@@ -115,7 +115,8 @@ pub fn simplify(condition: Condition, logic: Logic, required: Set<Text> = Set())
 pub type Verdict = accepted | rejected
 
 // The reasons are the parts of the rule that decided the case, and the facts are what the case has
-// for their fields. There are no facts if the reasons come to every case or to no case.
+// for their fields and for their checks that have no operand. There are no facts if the reasons
+// come to every case or to no case.
 pub data Decision { verdict: Verdict, reasons: Explanation, facts: List<Fact> }
 
 Decision is Shown {

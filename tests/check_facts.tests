@@ -70,3 +70,35 @@ test "a check's fact follows the value, if the reasons say more of the field" {
     - email is not confirmed
     """
 }
+
+fn facts(rule: Condition, case: Case) -> List<Text> {
+  explain_case(rule, PhraseTable(fields), :two_valued, case).facts.map(fact => fact.text)
+}
+
+test "a missing field keeps its one fact, and so does one whose checks aren't in the reasons" {
+  expect facts(:all_of([verified, paid_up]), Map()) == ["account is missing"]
+  expect facts(:all_of([verified, adult]), minor_with(["verified"])) == ["age is 17"]
+  expect facts(:field("account", :present), minor_with(["verified"])) == [`account is ""`]
+}
+
+test "a check has one fact, however often the reasons mention it" {
+  rule = Condition.any_of([
+    :all_of([verified, adult]),
+    :all_of([:negated(verified), :negated(paid_up), adult]),
+  ])
+  expect facts(rule, minor_with([]))
+    == ["account is not verified", "account is not overdue", "age is 17"]
+}
+
+test "the facts follow a sentence that moves a group to its end" {
+  is_shared = Condition.field("account", :passes(Check { name: "shared" }))
+  rule = Condition.all_of([:any_of([verified, is_shared]), paid_up])
+  expect "{explain_case(rule, PhraseTable(fields), :two_valued, minor_with(["shared"]))}" == """
+    Accepted, because it meets this:
+    Account is not overdue, and is either verified or shared.
+    In this case:
+    - account is not overdue
+    - account is not verified
+    - account is shared
+    """
+}
