@@ -5,7 +5,7 @@ import ../logic/condition { Comparison }
 import ../logic/predicate { Predicate }
 import ./phrases { Field }
 import ./spelling { is_in_word, key_of }
-import ./wording { template_for }
+import ./wording { has_own_words, template_for }
 
 const denying_words: List<Text> = ["not", "no", "never", "cannot"]
 
@@ -24,10 +24,20 @@ pub fn sounds_true_of_missing(predicate: Predicate, field: Field) -> Bool {
 
 // "Is not blank" says outright what happens to a missing value.
 fn is_worded_as_denial(field: Field, comparison: Comparison) -> Bool {
-  comparison is not :missing | :present and has_denial(template_for(field, comparison))
+  comparison is not :missing | :present
+    and has_own_words(field, comparison)
+    and has_denial(template_for(field, comparison))
 }
 
 fn has_denial(template: Str) -> Bool {
+  // This runs for each comparison, and most phrases can be ruled out without finding their words.
+  if template.bytes.is_ascii() {
+    lower = template.lower_ascii()
+    if not lower.contains("n't") and not denying_words.any(word => lower.contains(word)) {
+      return false
+    }
+  }
+
   key = key_of(template).replace("’", "'").replace("‘", "'").replace("ʼ", "'")
   unicode.split_where(key, char => not is_in_word(char) and char != '\'').any(spelled => {
     word = spelled.trim_chars("'")

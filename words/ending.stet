@@ -4,21 +4,19 @@
 import unicode
 import ../logic/condition { Comparison }
 import ./phrases { Field, high_slot, low_slot, value_slot, values_slot, visible }
-import ./wording { template_for }
+import ./wording { has_own_words, template_for }
 
 // A phrase's own digits count as a value, so "is 3 digits long" has `own_words`. The last words of
 // a built-in phrase, such as "inclusive", count as part of its value.
 pub type Ending = no_value | value | own_words
 
 pub fn ending_of(field: Field, comparison: Comparison) -> Ending {
-  template = template_for(field, comparison)
-  is_own = comparison is :passes(_) | :does_not_pass(_)
-    or field.phrases.any((phrase, own) => own == template and own != field.built_in(phrase))
-  if not is_own {
+  if not has_own_words(field, comparison) {
     return if comparison is :missing | :present { :no_value } else { :value }
   }
 
-  rest = after_first_value(visible(template)) else return :no_value
+  template = with_one_slot(visible(template_for(field, comparison)))
+  rest = after_first_value(template) else return :no_value
   if rest.chars.all(char => char.is_space() or char is '.' | ')' | ']') {
     :value
   } else {
@@ -27,13 +25,12 @@ pub fn ending_of(field: Field, comparison: Comparison) -> Ending {
 }
 
 // Returns none if the phrase has no value.
-fn after_first_value(template: Str) -> Text? {
-  whole = with_one_slot(template)
-  (before, after) = whole.cut_text(value_slot)
+fn after_first_value(template: Str) -> Str? {
+  (before, after) = template.cut_text(value_slot)
   (_, from_digit) = unicode.split_prefix_where(before, char => not unicode.is_digit(char))
-  if from_digit.is_empty() { return try after }
+  if from_digit.is_empty() { return after }
 
-  from_number = whole[before.size - from_digit.size..]
+  from_number = template[before.size - from_digit.size..]
   unicode.split_prefix_where(
     from_number,
     char => unicode.is_digit(char) or char is '.' | '-' | ':',
@@ -41,7 +38,8 @@ fn after_first_value(template: Str) -> Text? {
 }
 
 // A list counts as one value, and so does a range with all that's between its ends.
-fn with_one_slot(template: Str) -> Text {
+fn with_one_slot(take template: Text) -> Text {
+  if not template.contains(values_slot) and not template.contains(low_slot) { return template }
   same = template
     .replace(values_slot, value_slot)
     .replace(low_slot, value_slot)

@@ -70,6 +70,13 @@ pub fn template_for(field: Field, comparison: Comparison) -> Str {
   }
 }
 
+// Whether the application chose the words for this comparison.
+pub fn has_own_words(field: Field, comparison: Comparison) -> Bool {
+  comparison is :passes(_) | :does_not_pass(_) or field.phrases.any((phrase, own) => {
+    own == template_for(field, comparison) and own != field.built_in(phrase)
+  })
+}
+
 table range_phrase(includes_low: Bool, includes_high: Bool) -> Phrase {
   true  | true  => :between_including_both
   true  | false => :between_including_low
