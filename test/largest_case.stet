@@ -27,11 +27,12 @@ fn numbered_fields(size: Size) -> PhraseTable {
     does_not_pass: "is far from <value>",
   }
 
+  valid = CheckPhrases { name: "valid", passes: "is not void", does_not_pass: "is void" }
   PhraseTable(List.filled_by(size, i => Field {
     name: "f{i}",
     subject: "f{i}",
     kind: :number(Unit {}),
-    checks: [near],
+    checks: [near, valid],
   }))
 }
 
@@ -80,7 +81,20 @@ fn main() {
   check("levels that are kept", alternating(f1: 1), phrases, zeros, alternating(f1: 1))
 
   every_field = Condition.all_of(List.filled_by(count, i => equals("f{i}", 1)))
-  check("many facts", every_field, numbered_fields(count), zeros, every_field)
+  many_fields = numbered_fields(count)
+  check("many facts", every_field, many_fields, zeros, every_field)
+
+  all_valid = Condition.all_of(List.filled_by(count, i => Condition.field("f{i}", :passes(Check {
+    name: "valid",
+  }))))
+
+  void: Case = Map.of_pairs(List.filled_by(count, i => ("f{i}", Entry { value: n(0) })))
+  check("many yes-or-no fields", all_valid, many_fields, void, all_valid)
+
+  facts = explain_case(all_valid, many_fields, :sql, void).facts.map(fact => fact.text)
+  if facts != List.filled_by(count, i => "f{i} is void") {
+    fail WrongAnswer { about: "their facts" }
+  }
 
   passed = List.filled_by(count, i => Check { name: "near", operand: n(i) })
   every_check = Condition.all_of(passed.map(near => Condition.field("f0", :passes(near))))

@@ -41,4 +41,7 @@ fn main() {
   long = "far ".repeat(count) + "away"
   wordy = Field { ..choice("f0", 0), kind: :choice(Map.of_pairs([(0.zero_pad(7), long)])) }
   check("a long label", [wordy], first, "F0 is {long}.")
+
+  distant = Field { name: "distant", subject: long, kind: :text }
+  check("a long subject", [choice("f0", 1), distant], first, "F0 is zone 0.")
 }
