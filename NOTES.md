@@ -16,7 +16,10 @@ None.
 10. Only a field that asks for plain labels gets them. Asking changes nothing but the quoting of that field's labels, and never whether a table is accepted.
 11. Every fact is true of the case.
 
-Rules 1 to 4 hold of the reasons too, taken as a rule of their own. Rules 1 and 3 have two limits, which README.md states: texts that only look alike, and joiners that we don't know.
+Rules 1 to 4 hold of the reasons too, taken as a rule of their own. Some rules have limits, which README.md states:
+- Rules 1 and 3: texts that only look alike, joiners that we don't know, numbers that a phrase spells out, and phrases that only read alike once a value is filled in.
+- Rule 2: denials that we don't know, such as "is unexpired", and plain labels such as "absent".
+- Rule 11: a phrase for being equal that's worded as a demand, and a check that the case misspells.
 
 ## Other rules that a user would notice
 - Length alone never makes an outline. But the test for a sentence is cautious, so a few conditions that a careful reader could follow as one become outlines.
@@ -33,10 +36,10 @@ Rules 1 to 4 hold of the reasons too, taken as a rule of their own. Rules 1 and 
 - A missing value isn't in an empty list, even in SQL, so `none_of([])` accepts it.
 - `simplify` has no phrase table, so it refuses nothing. It orders texts by their bytes, and numbers before dates before texts.
 - Numbers are never rounded, and have no separators for thousands. Dates are written as 2027-03-01. A check's numeric operand has no unit. A minus sign goes before the unit, as in "-$9.50", even if that's a word, as in "-level 1".
-- Inside a quoted text, double quote marks and their lookalikes, backslashes, line breaks, invisible characters and unusual spaces are escaped. Some scripts and emoji need zero-width joiners, non-joiners, variation selectors and the wide space, so those are left alone after anything but ASCII or a Latin, Greek or Cyrillic letter. In a quoted label, only the quote marks and backslashes are escaped.
+- Inside a quoted text, double quote marks and their lookalikes, backslashes, line breaks, invisible characters and unusual spaces are escaped. Some scripts and emoji need zero-width joiners, non-joiners, the variation selectors U+FE00 to U+FE0F and the wide space, so those are left alone after anything but ASCII or a Latin, Greek or Cyrillic letter. Other variation selectors, such as those in Japanese and Mongolian names, are escaped. In a quoted label, only the quote marks and backslashes are escaped.
 - A plain label is spelled just as the table spells it, with nothing escaped. A field that isn't a choice may prefer plain labels, to no effect.
 - A label that could be misread keeps its quote marks wherever it's shown, even alone, and its table isn't refused. It doesn't make an outline. In deciding whether it reads as a phrase, punctuation around it is ignored, as in "(missing)". The built-in phrases count even if they're replaced or the field is never missing, but those for bounds don't, so "at least 5 years" is plain. Each side of a phrase such as "is blank or unknown" counts too, if the phrase is for missing or present, or if a list of labels could spell it.
-- Words in the phrase table read alike if they differ only in case, in how much space is between them, or in characters that don't show, such as a soft hyphen. So the labels "Mb" and "MB" are refused together. A character that doesn't show can't hide a joiner either, and nor do full-width letters.
+- Words in the phrase table read alike if they differ only in case, in how much space is between them, or in characters that don't show, such as a soft hyphen. So the labels "Mb" and "MB" are refused together. "ß" counts as "ss", and a non-joiner never counts, even where it shows. A character that doesn't show can't hide a joiner either, and nor do full-width letters.
 - A phrase that reads as a condition on another field is reported after any other fault in the table. A subject's punctuation counts there, so "tax" and "tax %" can share a table, and the phrases for bounds don't count on a text or a choice. A subject can begin like such a condition by itself, as "email domain" does if email has the check "domain ends with <value>". The refusal then names that check, since rewording it helps. For "email is valid" beside "email", it names the subject.
 - The first letter is capitalized if it's a Latin one, unless the first word has capitals of its own, as "iPhone" does. So "β level" stays as it is, but "mg per dose" becomes "Mg per dose".
 - A sentence that ends with an abbreviation, such as "lbs.", gets no second full stop.
