@@ -221,7 +221,7 @@ fn Reader.values(edit self) -> List<Value>? {
     values.push(try @value())
   }
 
-  if @is_at_phrase() { return none }
+  if @is_at_subject() or @is_at_phrase() { return none }
   values + [try @value()]
 }
 
