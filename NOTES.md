@@ -7,43 +7,43 @@ None.
 1. What I read accepts exactly the cases that my rule accepts.
 2. If my rule lets a missing value through, the text says so, and if it doesn't, the text never suggests that it does.
 3. I never have to guess how "and" and "or" are grouped, whatever the values and the phrases contain.
-4. I can always tell whether a bound itself is included.
+4. I can always tell whether a bound itself is included, so a range is never a bare "between 18 and 65".
 5. A rule that the phrase table can't describe is refused, and never described in part.
-6. The verdict on a case is always the rule's own.
+6. The verdict on a case is always the rule's own, whether or not labels are plain.
 7. The reasons for a verdict are enough by themselves. Any case that fails the reasons for a rejection is rejected too, and any case that meets the reasons for an acceptance is accepted too.
 8. A rejection never lists a part that the case meets, and an acceptance never lists one that it fails. All that a group says about one field is one part.
-9. Plain labels never change a verdict.
-10. Only a field that asks for plain labels gets them. Asking changes nothing but the quoting of that field's labels, and never whether a table is accepted.
-11. Every fact is true of the case.
+9. Only a field that asks for plain labels gets them. Asking changes nothing but the quoting of that field's labels, and never whether a table is accepted.
+10. Every fact is true of the case.
 
-Rules 1 to 4 hold of the reasons too, taken as a rule of their own. Some rules have limits, which README.md states:
-- Rules 1 and 3: texts that only look alike, joiners that we don't know, numbers that a phrase spells out, and phrases that only read alike once a value is filled in.
-- Rule 2: denials that we don't know, such as "is unexpired", and plain labels such as "absent".
-- Rule 11: a phrase for being equal that's worded as a demand, and a check that the case misspells.
+Rules 1 to 4 hold of the reasons too, taken as a rule of their own. Rules 1, 2, 3 and 10 have limits, which README.md lists.
 
 ## Other rules that a user would notice
-- Length alone never makes an outline. But the test for a sentence is cautious, so a few conditions that a careful reader could follow as one become outlines.
-- A range always says whether its ends are included, so it's "between 18 and 65 inclusive", and never a bare "between 18 and 65".
-- "Either A or B" also accepts a case where both are true.
-- A marked group says "is" once, as in "is either missing or 5", unless two of its parts would then begin with a value. So it's "either is 2027-03-01 or is 2027-06-01 at the earliest". Each part also says its own "is" if two have values, and a check or a replaced phrase goes on after its value, whichever part comes first. A sign such as "%" counts as going on, but a full stop, a closing bracket, a unit and a built-in phrase's words don't. The digits in a phrase such as "is 3 digits long" count as a value, and a range or a list is one value.
-- A group's fields come in order of first mention, and then its subgroups. For one field, "missing" or "present" comes first, then single values in ascending order, then ranges, then the application's checks. A sentence moves a marked group to the end.
-- Choices are listed in the order of their codes, and not their labels.
-- A part is left out if merging shows that it's always true or always false, and it can't affect the answer. If the whole is, the text is "Every case matches" or "No case matches". An empty `all_of` is true, and an empty `any_of` is false.
+### Merging
 - Comparisons merge within a group. A condition that several subgroups share isn't factored out of them, and a subgroup about several fields isn't compared with what's outside it.
 - Numbers and dates aren't assumed to be whole steps apart, so "more than 17" never becomes "at least 18". A choice's list isn't assumed to be complete, so "not A" never becomes "B".
 - The application's checks are never merged with bounds or with each other, except that a repeated one is stated once. So "is lucky and is not lucky" is stated as it stands, and not every rule that matches nothing says so.
-- A word such as "not" counts in a phrase whatever its capitals, its apostrophe and the punctuation around it, so "is a no-show" gets "is present". It doesn't count in a subject, a unit or a value.
+- A part is left out if merging shows that it's always true or always false, and it can't affect the answer. If the whole is, the text is "Every case matches" or "No case matches". An empty `all_of` is true, and an empty `any_of` is false.
 - A missing value isn't in an empty list, even in SQL, so `none_of([])` accepts it.
-- `simplify` has no phrase table, so it refuses nothing. It orders texts by their bytes, and numbers before dates before texts.
-- Numbers are never rounded, and have no separators for thousands. Dates are written as 2027-03-01. A check's numeric operand has no unit. A minus sign goes before the unit, as in "-$9.50", even if that's a word, as in "-level 1".
-- Inside a quoted text, double quote marks and their lookalikes, backslashes, line breaks, invisible characters and unusual spaces are escaped. Some scripts and emoji need zero-width joiners, non-joiners, the variation selectors U+FE00 to U+FE0F and the wide space, so those are left alone after anything but ASCII or a Latin, Greek or Cyrillic letter. Other variation selectors, such as those in Japanese and Mongolian names, are escaped. In a quoted label, only the quote marks and backslashes are escaped.
-- A plain label is spelled just as the table spells it, with nothing escaped. A field that isn't a choice may prefer plain labels, to no effect.
-- A label that could be misread keeps its quote marks wherever it's shown, even alone, and its table isn't refused. It doesn't make an outline. In deciding whether it reads as a phrase, punctuation around it is ignored, as in "(missing)". The built-in phrases count even if they're replaced or the field is never missing, but those for bounds don't, so "at least 5 years" is plain. Each side of a phrase such as "is blank or unknown" counts too, if the phrase is for missing or present, or if a list of labels could spell it.
-- Words in the phrase table read alike if they differ only in case, in how much space is between them, or in characters that don't show, such as a soft hyphen. So the labels "Mb" and "MB" are refused together. "ß" counts as "ss", and a non-joiner never counts, even where it shows. A character that doesn't show can't hide a joiner either, and nor do full-width letters.
-- A phrase that reads as a condition on another field is reported after any other fault in the table. A subject's punctuation counts there, so "tax" and "tax %" can share a table, and the phrases for bounds don't count on a text or a choice. A subject can begin like such a condition by itself, as "email domain" does if email has the check "domain ends with <value>". The refusal then names that check, since rewording it helps. For "email is valid" beside "email", it names the subject.
+- `simplify` has no phrase table, so it refuses nothing, and a phrase's words never make it add "present". It orders texts by their bytes, and numbers before dates before texts.
+- The reasons for a verdict are merged, worded and laid out as a rule of their own, so they state what the rule asks for, and never its opposite.
+
+### Layout
+- Length alone never makes an outline. But the test for a sentence is cautious, so a few conditions that a careful reader could follow as one become outlines.
+- A group's fields come in order of first mention, and then its subgroups. For one field, "missing" or "present" comes first, then single values in ascending order, then ranges, then the application's checks. Choices are in the order of their codes, and not their labels. A sentence moves a marked group to the end.
+- "Either A or B" also accepts a case where both are true.
+- Words could cover another part's value, so that a group can't share its "is", in two ways. Two of its parts would begin with a value, as in "either is 2027-03-01 or is 2027-06-01 at the earliest". Or two have values, and a check or a replaced phrase goes on after its value, whichever part comes first. A sign such as "%" counts as going on, but a full stop, a closing bracket, a unit and a built-in phrase's words don't. The digits in a phrase such as "is 3 digits long" count as a value, and a range or a list is one value.
 - The first letter is capitalized if it's a Latin one, unless the first word has capitals of its own, as "iPhone" does. So "β level" stays as it is, but "mg per dose" becomes "Mg per dose".
 - A sentence that ends with an abbreviation, such as "lbs.", gets no second full stop.
-- The reasons for a verdict start from the simplified rule. At every level they keep all the parts that the case fails if it was rejected, or meets if it was accepted. What's left is merged, worded and laid out as a rule of its own, so it states what the rule asks for, and never its opposite.
-- Each field's facts stay together, and fields and checks come in the order of the reasons' text. The fact for a value uses the field's phrase for being equal or missing, and writes the value as a rule does. A code with no label reads `has the unlisted code "DE"`.
-- Reasons that come to every case or to no case have no facts, and print as one line with the verdict.
-- A bad condition is refused whatever the case. Otherwise a case is refused for the first field in the condition as given that has a value of the wrong type, or is missing and can't be. Fields that the condition doesn't mention are ignored.
+
+### Values and labels
+- Numbers are never rounded, and have no separators for thousands. Dates are written as 2027-03-01. A check's numeric operand has no unit. A minus sign goes before the unit, as in "-$9.50", even if that's a word, as in "-level 1".
+- Inside a quoted text, double quote marks and their lookalikes, backslashes, line breaks, invisible characters and unusual spaces are escaped. Some scripts and emoji need zero-width joiners, non-joiners, the variation selectors U+FE00 to U+FE0F and the wide space, so those are left alone after anything but ASCII or a Latin, Greek or Cyrillic letter. In a quoted label, only the quote marks and backslashes are escaped, and in a plain one nothing is.
+- A field that isn't a choice may prefer plain labels, to no effect.
+- A label that could be misread keeps its quote marks wherever it's shown, even alone. It doesn't make an outline.
+- In deciding whether a label reads as a phrase, punctuation around it is ignored, as in "(missing)". The built-in phrases count even if they're replaced or the field is never missing, but those for bounds don't, so "at least 5 years" is plain. Each side of a phrase such as "is blank or unknown" counts too, if the phrase is for missing or present, or if a list of labels could spell it.
+
+### The application's words
+- A word such as "not" counts in a phrase whatever its capitals, its apostrophe and the punctuation around it, so "is a no-show" gets "is present". It doesn't count in a subject, a unit or a value.
+- A character that doesn't show can't hide a joiner, and nor do full-width letters.
+- In deciding whether a phrase reads as a condition on another field, a subject's punctuation counts, so "tax" and "tax %" can share a table, and the phrases for bounds don't count on a text or a choice. For a label it's the other way around, so "tax: is due" keeps its quote marks beside a field "tax".
+- Such a phrase is reported after any other fault in the table. A subject can begin like such a condition by itself, as "email domain" does if email has the check "domain ends with <value>". The refusal then names that check, since rewording it helps. For "email is valid" beside "email", it names the subject.
