@@ -30,7 +30,9 @@ const fields: List<Field> = [
   },
 ]
 
-const verified = Condition.field("account", :passes(Check { name: "verified" }))
+fn account_is(name: Str) -> Condition { :field("account", :passes(Check { name })) }
+
+const verified = account_is("verified")
 const paid_up = Condition.field("account", :does_not_pass(Check { name: "overdue" }))
 const adult = Condition.field("age", :at_least(Value.whole(18)))
 
@@ -91,8 +93,7 @@ test "a check has one fact, however often the reasons mention it" {
 }
 
 test "the facts follow a sentence that moves a group to its end" {
-  is_shared = Condition.field("account", :passes(Check { name: "shared" }))
-  rule = Condition.all_of([:any_of([verified, is_shared]), paid_up])
+  rule = Condition.all_of([:any_of([verified, account_is("shared")]), paid_up])
   expect "{explain_case(rule, PhraseTable(fields), :two_valued, minor_with(["shared"]))}" == """
     Accepted, because it meets this:
     Account is not overdue, and is either verified or shared.
@@ -100,5 +101,44 @@ test "the facts follow a sentence that moves a group to its end" {
     - account is not overdue
     - account is not verified
     - account is shared
+    """
+}
+
+test "a group's facts come first in an outline, and last once it fits in a sentence" {
+  account = Field {
+    name: "account",
+    subject: "account",
+    kind: :text,
+    can_be_missing: false,
+    checks: ["verified", "shared", "joint", "overdue"].map(name => yes_or_no(name)),
+  }
+
+  (is_shared, joint, overdue) = (account_is("shared"), account_is("joint"), account_is("overdue"))
+  case: Case = Map.of_pairs([("account", Entry { value: :text("") })])
+
+  of_three = Condition.any_of([:all_of([verified, is_shared, joint]), overdue])
+  expect "{explain_case(of_three, PhraseTable([account]), :two_valued, case)}" == """
+    Rejected, because it does not meet this:
+    For account, at least one of these is true:
+    - all of these are true:
+      - is verified
+      - is shared
+      - is joint
+    - is overdue
+    In this case:
+    - account is not verified
+    - account is not shared
+    - account is not joint
+    - account is not overdue
+    """
+
+  of_two = Condition.any_of([:all_of([verified, is_shared]), overdue])
+  expect "{explain_case(of_two, PhraseTable([account]), :two_valued, case)}" == """
+    Rejected, because it does not meet this:
+    Account is overdue, or is both verified and shared.
+    In this case:
+    - account is not overdue
+    - account is not verified
+    - account is not shared
     """
 }

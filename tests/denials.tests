@@ -1,8 +1,8 @@
 // What's said of a missing value when the application's own phrase has a "not".
 
 import plainwords {
-  Check, CheckPhrases, Condition, Field, Logic, Phrase, PhraseTable, Unit, Value, explain,
-  explain_case,
+  Case, Check, CheckPhrases, Condition, Entry, Field, Logic, Phrase, PhraseTable, Unit, Value,
+  explain, explain_case, simplify,
 }
 
 const country = Field { name: "country", subject: "country", kind: :text, can_be_missing: false }
@@ -92,4 +92,40 @@ test "'is present' is added just where the built-in 'is not' would get it" {
   expect say(:any_of([:field("card", :missing), valid]), card)
     == "Card is missing or is not expired."
   expect say(valid, Field { ..card, can_be_missing: false }) == "Card is not expired."
+}
+
+test "a denial counts only where its phrase is said, so not in `simplify` or in a range" {
+  age = Field {
+    name: "age",
+    subject: "age",
+    kind: :number(Unit {}),
+    phrases: Map.of_pairs([(Phrase.at_least, Text("cannot be under <value>"))]),
+  }
+
+  adult = Condition.field("age", :at_least(Value.whole(18)))
+  expect say(adult, age) == "Age is present and cannot be under 18."
+  expect simplify(adult, :two_valued) == adult
+  expect say(:all_of([adult, :field("age", :at_most(Value.whole(65)))]), age)
+    == "Age is between 18 and 65 inclusive."
+}
+
+fn decide_card(passed: Str) -> Text {
+  case: Case =
+    Map.of_pairs([("card", Entry { value: :text("A1"), passed: [Check { name: passed }] })])
+  "{explain_case(valid, PhraseTable([card_that("is not expired")]), :two_valued, case)}"
+}
+
+test "'is present' gets no fact of its own, and a misspelled check counts as not passed" {
+  expect decide_card("valid") == """
+    Accepted, because it meets this:
+    Card is present and is not expired.
+    In this case:
+    - card is not expired
+    """
+  expect decide_card("vaild") == """
+    Rejected, because it does not meet this:
+    Card is present and is not expired.
+    In this case:
+    - card is expired
+    """
 }

@@ -206,3 +206,40 @@ test "if a subject begins like a condition on another field, the refusal names w
     ..,
   }
 }
+
+fn note_with(first_label: Str, second_label: Str, passes: Str) -> Field {
+  Field {
+    ..with_check("note", passes),
+    kind: :choice(Map.of_pairs([("A", Text(first_label)), ("B", Text(second_label))])),
+    prefers_plain_labels: true,
+  }
+}
+
+const either_note = Condition.field("note", :one_of([:text("A"), :text("B")]))
+
+test "punctuation after a subject gets a phrase accepted, but doesn't make a label plain" {
+  tax = Field { name: "tax", subject: "tax", kind: :number(Unit {}) }
+  phrase_table = PhraseTable([tax, note_with("tax: is due", "tax free", "tax: is <value>")])
+  expect explain(either_note, phrase_table, :two_valued)
+    == :sentence(`Note is one of "tax: is due" or tax free.`)
+
+  expect PhraseTable([
+    tax,
+    note_with("tax: is due", "tax free", "tax is <value>"),
+  ]) fails TableError { field: "note", words: "tax is <value>", reason: :about_another_field }
+}
+
+test "a text's phrase for a bound doesn't get a phrase refused, but does get a label quoted" {
+  shared = Map.of_pairs([(Phrase.at_least, Text("reaches <value>"))])
+  (name, age) = (text_field("name"), Field { name: "age", subject: "age", kind: :number(Unit {}) })
+  of_name = note_with("name reaches far", "name fits", "name reaches <value>")
+  expect explain(either_note, PhraseTable([name, age, of_name], shared), :two_valued)
+    == :sentence(`Note is one of "name reaches far" or name fits.`)
+
+  of_age = note_with("name reaches far", "name fits", "age reaches <value>")
+  expect PhraseTable([name, age, of_age], shared) fails TableError {
+    field: "note",
+    words: "age reaches <value>",
+    reason: :about_another_field,
+  }
+}

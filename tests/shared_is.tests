@@ -1,5 +1,6 @@
 // When a marked group says "is" once, and when each of its parts says its own.
 
+import time
 import plainwords {
   Bound, Check, CheckPhrases, Comparison, Condition, Field, Phrase, PhraseTable, Unit, Value,
   explain,
@@ -119,4 +120,19 @@ test "a range is one value, and built-in words and units still share their 'is'"
   )
 
   expect say_either(field, [:equal(n(1)), teens]) == "Code {words}, and country is \"France\"."
+}
+
+test "a date's last words share their 'is' only while they're the built-in ones" {
+  march = Value.date(time.Date { year: 2027, month: 3, day: 1 })
+  june = Value.date(time.Date { year: 2027, month: 6, day: 1 })
+  joined = Field { name: "joined", subject: "joining date", kind: :date }
+  parts: List<Comparison> = [:less_than(march), :at_least(june)]
+
+  same = Map.of_pairs([(Phrase.at_least, Text("is <value> at the earliest"))])
+  expect say_either(each(joined, Field { ..joined, phrases: same }), parts)
+    == `Joining date is either before 2027-03-01 or 2027-06-01 at the earliest, and country is "France".`
+
+  own = Map.of_pairs([(Phrase.at_least, Text("is <value> at the soonest"))])
+  expect say_either(Field { ..joined, phrases: own }, parts)
+    == `Joining date either is before 2027-03-01 or is 2027-06-01 at the soonest, and country is "France".`
 }

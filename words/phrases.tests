@@ -94,6 +94,15 @@ test "names, subjects and labels can't be repeated" {
   }
 }
 
+fn choice_of(first: Str, second: Str) -> Field {
+  Field { ..age, kind: :choice(Map.of_pairs([("A", Text(first)), ("B", Text(second))])) }
+}
+
+test "'ß' reads like 'ss', but a full-width letter doesn't read like the usual one" {
+  expect PhraseTable([choice_of("Gießen", "Giessen")]) fails TableError { reason: :repeated, .. }
+  expect PhraseTable([choice_of("A1", "\u{ff21}1")]) succeeds
+}
+
 test "words can't be blank, or break a line" {
   expect PhraseTable([Field { ..age, subject: " " }]) fails TableError { reason: :blank, .. }
   expect PhraseTable([Field { ..age, subject: "age\n- score" }]) fails TableError {
