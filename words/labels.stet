@@ -4,6 +4,7 @@
 import time
 import unicode
 import ./form { could_group }
+import ./openings { Openings, openings_for_labels }
 import ./phrases { Field, Phrase, value_slot, values_slot }
 import ./spelling { is_in_word, key_of, words_of }
 
@@ -16,7 +17,7 @@ pub fn plain_codes_of(fields: Map<Text, Field>) -> Map<Text, Set<Text>> {
   var by_name = Map<Text, Set<Text>>()
   if not fields.any((_, field) => field.prefers_plain_labels) { return by_name }
 
-  openings = openings_of(fields)
+  openings = openings_for_labels(fields)
   for name, field in fields {
     if field.prefers_plain_labels and field.kind is :choice(labels) {
       by_name[name] = codes_that_read_well(field, labels, openings)
@@ -47,7 +48,7 @@ fn codes_that_read_well(field: Field, labels: Map<Text, Text>, openings: Opening
     could_mislead = could_group(label)
       or suggests_missing(key)
       or could_pass_for_phrase(key, mix_ups)
-      or has_statement(key, openings)
+      or openings.has_one_in_label(key)
       or has_misleading_end(key, keys)
     if not could_mislead { codes.add(code) }
   }
@@ -72,36 +73,6 @@ pub fn reads_as_number_or_date(label: Str) -> Bool {
 
 fn is_digits(text: Str) -> Bool {
   not text.is_empty() and text.bytes.all(byte => byte.is_digit())
-}
-
-// How the statements about a table's fields begin: a subject, and the first word of a phrase.
-data Openings { all: Set<List<Text>>, most_words: Size }
-
-fn openings_of(fields: Map<Text, Field>) -> Openings {
-  var all = Set<List<Text>>()
-  for _, field in fields {
-    subject = words_of(key_of(field.subject))
-    for verb in verbs_of(field) { all.add(copy subject + [verb]) }
-  }
-
-  Openings { most_words: all.map(opening => opening.size).max() else 0, all }
-}
-
-fn verbs_of(field: Field) -> Set<Text> {
-  replaced = field.phrases.values() + check_templates(field)
-  Set.of(replaced.filter_map(template => words_of(key_of(template)).first()) + ["is"])
-}
-
-// "Reason is one of fraud or age is under 18" would seem to ask something of the age.
-fn has_statement(key: Str, openings: Openings) -> Bool {
-  words = words_of(key)
-  for start in 0..words.size {
-    for size in 2..=min(openings.most_words, words.size - start) {
-      if openings.all.has(words[start..start + size]) { return true }
-    }
-  }
-
-  false
 }
 
 // How a phrase reads on each side of its value. If it has no value, it's all in `before`.
@@ -132,7 +103,7 @@ fn mix_ups_of(field: Field) -> List<MixUp> {
 // The built-in phrases count even if they're replaced, since English keeps their meaning.
 fn templates_for_misreading(field: Field) -> List<Text> {
   built_in = Phrase.all.filter(phrase => not phrase.is_bound())
-  own = built_in.map(phrase => Text(field.template(phrase))) + check_templates(field)
+  own = field.templates(built_in).map(template => Text(template))
 
   // Each side of "is blank or unknown" suggests a missing value. The sides of any other phrase
   // matter only if a list of labels could spell it.
@@ -145,10 +116,6 @@ fn templates_for_misreading(field: Field) -> List<Text> {
 
   usual = built_in.map(phrase => Text(phrase.usual))
   Set.of(own + usual + compound.flat_map(template => sides_of(template))).keys()
-}
-
-fn check_templates(field: Field) -> List<Text> {
-  field.checks.map(check => check.passes) + field.checks.map(check => check.does_not_pass)
 }
 
 fn sides_of(template: Str) -> List<Text> {

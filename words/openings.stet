@@ -1,34 +1,91 @@
-// Refuses a phrase that reads as a condition on another field. A subject is stated once for all
-// that a group says about it, so a phrase can come straight after a joiner, where a subject could.
+// Finds words that begin like a condition on a field. Such an opening is the field's subject, and
+// then "is" or the first word of one of its phrases.
 
 import unicode
-import ./phrases { Field, TableError }
-import ./spelling { key_of }
+import ./phrases { Field, Phrase, TableError }
+import ./spelling { key_of, words_of }
 
-// How a condition on a field begins, as keys. Punctuation counts, since "tax" isn't "tax %".
+// The two searches differ on purpose. A phrase that's found gets its table refused, so only a real
+// clash counts: "tax" isn't "tax %", and a text or a choice never uses its phrases for bounds. A
+// label that's found only keeps its quote marks, so a near miss such as "tax: is due" counts too.
+table Search | ignores_punctuation: Bool | counts_unused_bounds: Bool {
+  in_phrases | false                     | false
+  in_labels  | true                      | true
+}
+
+// Turns a key into the line that this search looks at.
+fn Search.line(self, key: Str) -> Text {
+  if @ignores_punctuation { words_of(key).join(" ") } else { key }
+}
+
+fn Search.templates(self, field: Field) -> List<Str> {
+  field.templates(if @counts_unused_bounds { Phrase.all } else { field.usable_phrases() })
+}
+
 data Opening { subject: Text, verb: Text }
 
-// Knowing the subjects' sizes saves looking up every start of a long phrase.
-data Openings { all: Set<Opening> = Set(), subject_sizes: Set<Int> = Set() }
+// "Is" counts after any subject, so it needn't be listed. Knowing the subjects' sizes saves looking
+// up every start of a long line.
+pub type Openings {
+  verbs_by_subject: Map<Text, Set<Text>> = Map(),
+  subject_sizes: Set<Int> = Set(),
+  longest_subject: Size = 0,
+}
 
-pub fn vet_openings(fields: Map<Text, Field>) fails TableError {
-  // Most fields have the same phrases, so each one's key is kept.
-  var keys = Map<Text, Text>(), openings = Openings {}
+// Most fields have the same phrases, so `lines` keeps the line for each.
+fn openings_of(fields: Map<Text, Field>, search: Search, edit lines: Map<Text, Text>) -> Openings {
+  var openings = Openings {}
   for _, field in fields {
-    subject = key_of(field.subject)
+    subject = search.line(key_of(field.subject))
     openings.subject_sizes.add(subject.size)
-    openings.all.add(Opening { subject, verb: "is" })
-    for template in field.usable_templates() {
-      verb = first_word(keys.get_or_insert_by(template, () => key_of(template)))
-      if verb != "is" { openings.all.add(Opening { subject, verb }) }
+    openings.longest_subject = max(openings.longest_subject, subject.size)
+    edit verbs = openings.verbs_by_subject.get_or_insert(subject, Set())
+    for template in search.templates(field) {
+      if template.starts_with("is ") { continue }
+      verbs.add(first_word(lines.get_or_insert_by(template, () => search.line(key_of(template)))))
     }
   }
 
+  openings
+}
+
+// Finds an opening that the line begins with. Its subject isn't `own`, and has at least `from`
+// bytes.
+fn Openings.find(self, line: Str, own: Str = "", from: Size = 0) -> Opening? {
+  for at in from..min(line.size, @longest_subject + 1) {
+    if line[at] != ' ' or not @subject_sizes.has(at) or line[..at] == own { continue }
+    verbs = @verbs_by_subject.get(line[..at]) else continue
+    verb = first_word(line[at + 1..])
+    if verb == "is" or verbs.has(verb) { return Opening { subject: line[..at], verb } }
+  }
+
+  none
+}
+
+pub fn openings_for_labels(fields: Map<Text, Field>) -> Openings {
+  var lines = Map<Text, Text>()
+  openings_of(fields, :in_labels, edit lines)
+}
+
+// Whether an opening begins at any of a label's words. "Reason is one of fraud or age is under 18"
+// would seem to ask something of the age.
+pub fn Openings.has_one_in_label(self, key: Str) -> Bool {
+  line = Search.in_labels.line(key)
+  var rest = line[..]
+  while @find(rest) is none { rest = rest.cut(' ').1 else return false }
+  true
+}
+
+// Refuses a phrase that reads as a condition on another field. A subject is stated once for all
+// that a group says about it, so a phrase can come straight after a joiner, where a subject could.
+pub fn vet_openings(fields: Map<Text, Field>) fails TableError {
+  var lines = Map<Text, Text>()
+  openings = openings_of(fields, :in_phrases, edit lines)
   for name, field in fields {
     own = key_of(field.subject)
-    for template in field.usable_templates() {
-      key = keys[template]
-      found = openings.find(key, own) else openings.find("{own} {key}", own, from: own.size)
+    for template in Search.in_phrases.templates(field) {
+      line = lines.get_or_insert_by(template, () => key_of(template))
+      found = openings.find(line, own) else openings.find("{own} {line}", own, from: own.size)
       if found is not none { fail refusal(name, template) }
     }
   }
@@ -40,24 +97,12 @@ pub fn vet_openings(fields: Map<Text, Field>) fails TableError {
   }
 }
 
-// Finds an opening that the line begins with. Its subject isn't `own`, and has at least `from`
-// bytes.
-fn Openings.find(self, line: Str, own: Str, from: Size = 0) -> Opening? {
-  for at in from..line.size {
-    if line[at] != ' ' or not @subject_sizes.has(at) or line[..at] == own { continue }
-    opening = Opening { subject: line[..at], verb: first_word(line[at + 1..]) }
-    if @all.has(opening) { return opening }
-  }
-
-  none
-}
-
 // Rewording the field's own phrases wouldn't help, so this names the other field's, as "has
 // <value>" on "account" for the subject "account has card". Only the subject can get rid of an "is".
 fn refusal_for_subject(field: Field, opening: Opening, fields: Map<Text, Field>) -> TableError {
   for name, other in fields {
     if opening.verb == "is" or key_of(other.subject) != opening.subject { continue }
-    for template in other.usable_templates() {
+    for template in Search.in_phrases.templates(other) {
       if first_word(key_of(template)) == opening.verb { return refusal(name, template) }
     }
   }

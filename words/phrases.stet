@@ -79,12 +79,15 @@ pub fn Field.check(self, name: Str) -> read CheckPhrases? {
 }
 
 // A field that can't have bounds never uses their phrases.
-fn Field.usable_phrases(self) -> List<Phrase> {
+internal fn Field.usable_phrases(self) -> List<Phrase> {
   Phrase.all.filter(phrase => @kind.can_have_bounds() or not phrase.is_bound())
 }
 
-internal fn Field.usable_templates(self) -> List<Str> {
-  var templates = @usable_phrases().map(phrase => @template(phrase))
+// The field's words for these phrases, and for its checks.
+internal fn Field.templates(self, phrases: [Phrase]) -> List<Str> {
+  from self
+
+  var templates = phrases.map(phrase => @template(phrase))
   for check in @checks {
     templates.extend([check.passes[..], check.does_not_pass[..]])
   }
