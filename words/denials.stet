@@ -1,10 +1,9 @@
 // Finds the phrases that a reader could take to be true of a missing value, as some take "is not".
 
-import unicode
 import ../logic/condition { Comparison }
 import ../logic/predicate { Predicate }
 import ./phrases { Field }
-import ./spelling { is_in_word, key_of }
+import ./spelling { any_word_with_apostrophes, key_ignoring_width }
 import ./wording { has_own_words, template_for }
 
 const denying_words: List<Text> = ["not", "no", "never", "cannot"]
@@ -38,9 +37,7 @@ fn has_denial(template: Str) -> Bool {
     }
   }
 
-  key = key_of(template).replace("’", "'").replace("‘", "'").replace("ʼ", "'")
-  unicode.split_where(key, char => not is_in_word(char) and char != '\'').any(spelled => {
-    word = spelled.trim_chars("'")
+  any_word_with_apostrophes(key_ignoring_width(template), word => {
     denying_words.has(word) or word.ends_with("n't")
   })
 }

@@ -3,7 +3,8 @@
 
 import unicode
 import ../logic/condition { Comparison }
-import ./phrases { Field, high_slot, low_slot, value_slot, values_slot, visible }
+import ./phrases { Field, high_slot, low_slot, value_slot, values_slot }
+import ./spelling { visible }
 import ./wording { has_own_words, template_for }
 
 // A phrase's own digits count as a value, so "is 3 digits long" has `own_words`. The last words of

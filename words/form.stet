@@ -2,7 +2,8 @@
 
 import unicode
 import ../logic/condition { Comparison }
-import ./phrases { Field, high_slot, low_slot, value_slot, values_slot, visible }
+import ./phrases { Field, high_slot, low_slot, value_slot, values_slot }
+import ./spelling { letter_runs, undisguised }
 import ./wording { is_quote_mark, template_for }
 
 // A list has an "or" of its own, which its "one of" or "none of" marks. A loose phrase has a joiner
@@ -83,13 +84,11 @@ fn without_range_joiner(template: Str) -> Text {
 
 // A joiner still counts if it has a soft hyphen inside it, or is typed in full-width letters.
 pub fn could_group(words: Str) -> Bool {
-  has_joiner(words) or (not words.bytes.is_ascii() and has_joiner(unicode.nfkc(visible(words))))
+  has_joiner(words) or (not words.bytes.is_ascii() and has_joiner(undisguised(words)))
 }
 
 // A quote mark counts, since it could make the rest of the line look like a value.
 fn has_joiner(words: Str) -> Bool {
   words.chars.any(char => char is ',' | '、' | ';' | '&' or is_quote_mark(char))
-    or unicode
-      .split_where(words, char => not unicode.is_letter(char))
-      .any(word => grouping_words.has(word.lower_ascii()))
+    or letter_runs(words).any(word => grouping_words.has(word.lower_ascii()))
 }

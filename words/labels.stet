@@ -2,11 +2,10 @@
 // could be misread has to keep them.
 
 import time
-import unicode
 import ./form { could_group }
 import ./openings { Openings, openings_for_labels }
 import ./phrases { Field, Phrase, value_slot, values_slot }
-import ./spelling { is_in_word, key_of, words_of }
+import ./spelling { key_ignoring_width, trimmed_to_words, words_of }
 
 // For each choice that prefers plain labels, the codes of those that are plain.
 pub fn plain_codes_of(fields: Map<Text, Field>) -> Map<Text, Set<Text>> {
@@ -41,10 +40,10 @@ fn codes_that_read_well(field: Field, labels: Map<Text, Text>, openings: Opening
   claim every code in result { labels.get(code) is some(label) and not could_group(label) }
 
   mix_ups = mix_ups_of(field)
-  keys = Set.of(labels.map((_, label) => key_of(label)))
+  keys = Set.of(labels.map((_, label) => key_ignoring_width(label)))
   var codes = Set<Text>()
   for code, label in labels {
-    key = key_of(label)
+    key = key_ignoring_width(label)
     could_mislead = could_group(label)
       or suggests_missing(key)
       or could_pass_for_phrase(key, mix_ups)
@@ -65,7 +64,7 @@ fn has_misleading_end(key: Str, keys: Set<Text>) -> Bool {
 }
 
 pub fn reads_as_number_or_date(label: Str) -> Bool {
-  key = key_of(label)
+  key = key_ignoring_width(label)
   words = key.trim_suffix(".")
   (whole, places) = words.trim_prefix("-").cut('.')
   (is_digits(whole) and is_digits(places else "0")) or time.Date.parse(words) is not none
@@ -83,7 +82,7 @@ data MixUp { meant: Frame, taken_for: Frame }
 
 fn could_pass_for_phrase(key: Str, mix_ups: [MixUp]) -> Bool {
   // Punctuation around a label, as in "(missing)", doesn't change what it says.
-  [key, unicode.trim_where(key, char => not is_in_word(char))].any(words => {
+  [key, trimmed_to_words(key)].any(words => {
     mix_ups.any(mix_up => mix_up.taken_for.fits(mix_up.meant.filled(words)))
   })
 }
@@ -119,19 +118,23 @@ fn templates_for_misreading(field: Field) -> List<Text> {
 }
 
 fn sides_of(template: Str) -> List<Text> {
-  key_of(template).replace(" or ", ",").replace(" and ", ",").split(',').map(side => Text(side))
+  key_ignoring_width(template)
+    .replace(" or ", ",")
+    .replace(" and ", ",")
+    .split(',')
+    .map(side => Text(side))
 }
 
 fn frame_of(template: Str) -> Frame {
   // A sentence ends with a full stop whether or not its last phrase has one.
   whole = template.trim_suffix(".").replace(values_slot, value_slot)
   (before, rest) = whole.cut_text(value_slot)
-  after = rest else return Frame { before: key_of(whole), after: "", has_value: false }
+  after = rest else return Frame { before: key_ignoring_width(whole), after: "", has_value: false }
 
   // The bar keeps the space that's next to the value.
   Frame {
-    before: key_of("{before}|").trim_suffix("|"),
-    after: key_of("|{after}").trim_prefix("|"),
+    before: key_ignoring_width("{before}|").trim_suffix("|"),
+    after: key_ignoring_width("|{after}").trim_prefix("|"),
     has_value: true,
   }
 }

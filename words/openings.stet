@@ -1,9 +1,8 @@
 // Finds words that begin like a condition on a field. Such an opening is the field's subject, and
 // then "is" or the first word of one of its phrases.
 
-import unicode
 import ./phrases { Field, Phrase, TableError }
-import ./spelling { key_of, words_of }
+import ./spelling { first_word, key_ignoring_width, words_of }
 
 // The two searches differ on purpose. A phrase that's found gets its table refused, so only a real
 // clash counts: "tax" isn't "tax %", and a text or a choice never uses its phrases for bounds. A
@@ -36,13 +35,17 @@ pub type Openings {
 fn openings_of(fields: Map<Text, Field>, search: Search, edit lines: Map<Text, Text>) -> Openings {
   var openings = Openings {}
   for _, field in fields {
-    subject = search.line(key_of(field.subject))
+    subject = search.line(key_ignoring_width(field.subject))
     openings.subject_sizes.add(subject.size)
     openings.longest_subject = max(openings.longest_subject, subject.size)
     edit verbs = openings.verbs_by_subject.get_or_insert(subject, Set())
     for template in search.templates(field) {
       if template.starts_with("is ") { continue }
-      verbs.add(first_word(lines.get_or_insert_by(template, () => search.line(key_of(template)))))
+      verbs.add(
+        first_word(
+          lines.get_or_insert_by(template, () => search.line(key_ignoring_width(template)))
+        )
+      )
     }
   }
 
@@ -82,9 +85,9 @@ pub fn vet_openings(fields: Map<Text, Field>) fails TableError {
   var lines = Map<Text, Text>()
   openings = openings_of(fields, :in_phrases, edit lines)
   for name, field in fields {
-    own = key_of(field.subject)
+    own = key_ignoring_width(field.subject)
     for template in Search.in_phrases.templates(field) {
-      line = lines.get_or_insert_by(template, () => key_of(template))
+      line = lines.get_or_insert_by(template, () => key_ignoring_width(template))
       found = openings.find(line, own) else openings.find("{own} {line}", own, from: own.size)
       if found is not none { fail refusal(name, template) }
     }
@@ -92,7 +95,7 @@ pub fn vet_openings(fields: Map<Text, Field>) fails TableError {
 
   // A subject that has a whole opening in it would put that before each of its phrases.
   for _, field in fields {
-    own = key_of(field.subject)
+    own = key_ignoring_width(field.subject)
     if openings.find(own, own) is some(opening) { fail refusal_for_subject(field, opening, fields) }
   }
 }
@@ -101,9 +104,9 @@ pub fn vet_openings(fields: Map<Text, Field>) fails TableError {
 // <value>" on "account" for the subject "account has card". Only the subject can get rid of an "is".
 fn refusal_for_subject(field: Field, opening: Opening, fields: Map<Text, Field>) -> TableError {
   for name, other in fields {
-    if opening.verb == "is" or key_of(other.subject) != opening.subject { continue }
+    if opening.verb == "is" or key_ignoring_width(other.subject) != opening.subject { continue }
     for template in Search.in_phrases.templates(other) {
-      if first_word(key_of(template)) == opening.verb { return refusal(name, template) }
+      if first_word(key_ignoring_width(template)) == opening.verb { return refusal(name, template) }
     }
   }
 
@@ -112,14 +115,4 @@ fn refusal_for_subject(field: Field, opening: Opening, fields: Map<Text, Field>)
 
 fn refusal(field: Str, words: Str) -> TableError {
   TableError { field, words, reason: :about_another_field }
-}
-
-// A placeholder or a sign, such as ">=", is a word too.
-fn first_word(key: Str) -> Str {
-  (up_to_space, _) = key.cut(' ')
-  (word, _) = unicode.split_prefix_where(up_to_space, char => {
-    char is '\'' | '’' | '-' or not unicode.is_punctuation_or_symbol(char)
-  })
-
-  if word.is_empty() { up_to_space } else { word }
 }

@@ -1,8 +1,8 @@
 // The phrase table: what the application calls its fields, and how it words each comparison.
 
-import unicode
 import ./labels { may_be_plain, plain_codes_of }
 import ./openings { vet_openings }
+import ./spelling { key_keeping_width }
 
 pub const value_slot = "<value>"
 pub const values_slot = "<values>"
@@ -131,7 +131,7 @@ pub fn PhraseTable.new(fields: [Field], phrases: Map<Phrase, Text> = Map()) -> P
   var by_name = Map<Text, Field>(), subjects = Set<Text>()
   for at, given in fields {
     invariant every name, kept in by_name { kept.name == name and kept.is_legible() }
-    invariant every _, kept in by_name { subjects.has(reading_key(kept.subject)) }
+    invariant every _, kept in by_name { subjects.has(key_keeping_width(kept.subject)) }
     invariant have_distinct_subjects(by_name)
     invariant every done in fields[..at] {
       by_name.get(done.name) is some(kept) and kept.describes_as(done)
@@ -182,13 +182,13 @@ fn Field.vet_phrases(self) {
       if Int(done) < at {
         is_printable(@template(done))
           and has_slots_of(@template(done), done.usual)
-          and templates.has(reading_key(@template(done)))
+          and templates.has(key_keeping_width(@template(done)))
       }
     }
 
     invariant every done: Phrase, other: Phrase {
       if Int(done) < at and Int(other) < at and done != other {
-        reading_key(@template(done)) != reading_key(@template(other))
+        key_keeping_width(@template(done)) != key_keeping_width(@template(other))
       }
     }
 
@@ -202,7 +202,7 @@ fn Field.vet_phrases(self) {
 fn Field.vet_checks(self) {
   claim if succeeds { @has_legible_checks() }
 
-  var templates = Set.of(@usable_phrases().map(phrase => reading_key(@template(phrase))))
+  var templates = Set.of(@usable_phrases().map(phrase => key_keeping_width(@template(phrase))))
   var check_names = Set<Text>()
   for check in @checks {
     if check_names.has(check.name) { @refuse(check.name, :repeated) }
@@ -227,7 +227,7 @@ fn Field.vet_kind(self) {
       var seen = Set<Text>()
       for _, label in labels {
         invariant every code, done in labels {
-          _rest.has(code) or (is_printable(done) and seen.has(reading_key(done)))
+          _rest.has(code) or (is_printable(done) and seen.has(key_keeping_width(done)))
         }
 
         invariant every code, done in labels {
@@ -235,7 +235,7 @@ fn Field.vet_kind(self) {
             _rest.has(code)
               or _rest.has(other_code)
               or code == other_code
-              or reading_key(done) != reading_key(other)
+              or key_keeping_width(done) != key_keeping_width(other)
           }
         }
 
@@ -249,30 +249,20 @@ fn Field.vet_kind(self) {
 // Adds words to those in use.
 fn Field.reserve(self, words: Str, edit in_use: Set<Text>) {
   claim if succeeds {
-    is_printable(words) and not (old in_use).has(reading_key(words))
+    is_printable(words) and not (old in_use).has(key_keeping_width(words))
   }
 
   claim if succeeds {
     every used: Text {
-      in_use.has(used) == ((old in_use).has(used) or used == reading_key(words))
+      in_use.has(used) == ((old in_use).has(used) or used == key_keeping_width(words))
     }
   }
 
   @vet_printable(words)
-  key = reading_key(words)
+  key = key_keeping_width(words)
   if key.is_empty() { @refuse(words, :blank) }
   if in_use.has(key) { @refuse(words, :repeated) }
   in_use.add(key)
-}
-
-// Words that read alike have the same key. A reader wouldn't notice a difference of case or
-// spacing, or one that doesn't show.
-pub fn reading_key(words: Str) -> Text { unicode.name_key(unicode.words(visible(words)).join(" ")) }
-
-// Leaves out the characters that don't show, such as a soft hyphen that came with pasted text.
-pub fn visible(words: Str) -> Text {
-  if words.bytes.is_ascii() { return words }
-  Text.from_chars(words.chars.filter(char => not unicode.is_default_ignorable(char)))
 }
 
 // A line break could pass for another line of an outline.
@@ -295,7 +285,7 @@ fn Field.refuse(self, words: Str, reason: TableFault) {
 spec fn have_distinct_subjects(fields: Map<Text, Field>) -> Bool {
   every name, field in fields {
     every other_name, other in fields {
-      name == other_name or reading_key(field.subject) != reading_key(other.subject)
+      name == other_name or key_keeping_width(field.subject) != key_keeping_width(other.subject)
     }
   }
 }
@@ -323,7 +313,8 @@ spec fn Field.has_legible_phrases(self) -> Bool {
     is_printable(@template(phrase))
       and has_slots_of(@template(phrase), phrase.usual)
       and every other: Phrase {
-        phrase == other or reading_key(@template(phrase)) != reading_key(@template(other))
+        phrase == other
+          or key_keeping_width(@template(phrase)) != key_keeping_width(@template(other))
       }
   }
 }
@@ -341,14 +332,12 @@ spec fn Field.has_legible_kind(self) -> Bool {
       and if unit.after_one is some(words) { is_printable(words) } else { true }
     :choice(labels) => every code, label in labels {
       is_printable(label) and every other_code, other in labels {
-        code == other_code or reading_key(label) != reading_key(other)
+        code == other_code or key_keeping_width(label) != key_keeping_width(other)
       }
     }
     :date | :text => true
   }
 }
-
-pub spec fn read_alike(words: Str, other: Str) -> Bool { reading_key(words) == reading_key(other) }
 
 spec fn is_printable(words: Str) -> Bool {
   every char in words.chars { not char.is_unsafe_to_print() }

@@ -4,9 +4,8 @@ import unicode
 import ../logic/condition { Comparison }
 import ../logic/value { Number, Value }
 import ./labels { reads_as_number_or_date }
-import ./phrases {
-  Field, Phrase, PhraseTable, Unit, high_slot, low_slot, read_alike, value_slot, values_slot,
-}
+import ./phrases { Field, Phrase, PhraseTable, Unit, high_slot, low_slot, value_slot, values_slot }
+import ./spelling { read_alike }
 
 // The comparison has to have passed `vet`. A label is quoted unless its code is in `plain_codes`.
 pub fn worded(field: Field, comparison: Comparison, plain_codes: Set<Text> = Set()) -> Text {
