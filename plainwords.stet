@@ -11,12 +11,13 @@ import ./logic/rebuild { has_no_negation, rebuilt }
 import ./logic/simplify as simplifier { Simplified, has_all, simplified }
 import ./logic/value
 import ./words/case_vetting { is_suitable, vet_case }
+import ./words/condition_vetting { is_describable, vet }
 import ./words/draft { Draft, draft_of, drafted }
 import ./words/facts { facts_of }
 import ./words/outline as outlines { indented, outline_of }
 import ./words/phrases
 import ./words/sentence { sentence_of }
-import ./words/vetting { is_describable, vet }
+import ./words/table_vetting
 
 pub type Condition = conditions.Condition
 pub type Comparison = conditions.Comparison
@@ -37,10 +38,10 @@ pub type CheckPhrases = phrases.CheckPhrases
 pub type Line = outlines.Line
 pub type Fact = facts.Fact
 
-pub type TableError = phrases.TableError
-pub type TableFault = phrases.TableFault
-pub type ConditionError = vetting.ConditionError
-pub type ConditionFault = vetting.ConditionFault
+pub type TableError = table_vetting.TableError
+pub type TableFault = table_vetting.TableFault
+pub type ConditionError = condition_vetting.ConditionError
+pub type ConditionFault = condition_vetting.ConditionFault
 pub type CaseError = case_vetting.CaseError
 pub type CaseFault = case_vetting.CaseFault
 

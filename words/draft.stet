@@ -5,11 +5,11 @@ import ../logic/joiner { Joiner }
 import ../logic/missing { led_by, seems_to_accept_missing, spelled_out }
 import ../logic/predicate { Predicate }
 import ../logic/simplify { Clause, Simplified, simplified }
+import ./condition_vetting { ConditionError, is_describable, vet }
 import ./denials { sounds_true_of_missing }
 import ./ending { Ending, ending_of }
 import ./form { Form, form_of }
 import ./phrases { Field, PhraseTable }
-import ./vetting { ConditionError, is_describable, vet }
 import ./wording { worded }
 
 // Each phrase is somewhere under one `about`, which has its subject. Only a whole draft can be an

@@ -1,8 +1,9 @@
 // Finds words that begin like a condition on a field. Such an opening is the field's subject, and
 // then "is" or the first word of one of its phrases.
 
-import ./phrases { Field, Phrase, TableError }
+import ./phrases { Field, Phrase }
 import ./spelling { first_word, key_ignoring_width, words_of }
+import ./table_vetting { TableError }
 
 // The two searches differ on purpose. A phrase that's found gets its table refused, so only a real
 // clash counts: "tax" isn't "tax %", and a text or a choice never uses its phrases for bounds. A

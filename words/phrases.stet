@@ -3,13 +3,12 @@
 import ./labels { may_be_plain, plain_codes_of }
 import ./openings { vet_openings }
 import ./spelling { key_keeping_width }
+import ./table_vetting { TableError, has_legible_words, have_distinct_subjects, vet_field }
 
 pub const value_slot = "<value>"
 pub const values_slot = "<values>"
 pub const low_slot = "<low>"
 pub const high_slot = "<high>"
-
-const slots: List<Text> = [value_slot, values_slot, low_slot, high_slot]
 
 // The built-in phrases. Each way of including a range's ends has its own.
 pub table Phrase         | usual: Str {
@@ -95,22 +94,6 @@ internal fn Field.templates(self, phrases: [Phrase]) -> List<Str> {
   templates
 }
 
-pub data TableError { field: Text, words: Text, reason: TableFault }
-
-pub table TableFault  | complaint: Str {
-  blank               | "is blank"
-  unprintable         | "has a line break or a control character"
-  wrong_slots         | "lacks a placeholder that it needs, or has one too many"
-  repeated            | "is used for two different things"
-  about_another_field | "reads as a condition on another field"
-}
-
-TableError is Shown {
-  fn text(self) -> Text {
-    "in the phrases for {@field}, \"{@words}\" {@reason.complaint}"
-  }
-}
-
 // Only `new` makes one, so each table has passed its checks.
 pub type PhraseTable { fields: Map<Text, Field>, plain_codes_by_name: Map<Text, Set<Text>> }
   claim every name, field in @fields { field.name == name and field.is_legible() }
@@ -140,11 +123,7 @@ pub fn PhraseTable.new(fields: [Field], phrases: Map<Phrase, Text> = Map()) -> P
     var field = given
     for phrase, template in phrases { _ = field.phrases.get_or_insert(phrase, template) }
 
-    if by_name.has(field.name) { field.refuse(field.name, :repeated) }
-    field.reserve(field.subject, edit subjects)
-    field.vet_phrases()
-    field.vet_checks()
-    field.vet_kind()
+    vet_field(field, earlier: by_name, edit subjects)
     by_name[field.name] = field
   }
 
@@ -171,125 +150,6 @@ pub fn PhraseTable.required_fields(self) -> Set<Text> {
   Set.of(@fields.filter_map((name, field) => if field.can_be_missing { none } else { some(name) }))
 }
 
-// No two comparisons may read alike. Above all, that keeps an included bound from looking like an
-// excluded one.
-fn Field.vet_phrases(self) {
-  claim if succeeds { @has_legible_phrases() }
-
-  var templates = Set<Text>()
-  for at, phrase in Phrase.all {
-    invariant every done: Phrase {
-      if Int(done) < at {
-        is_printable(@template(done))
-          and has_slots_of(@template(done), done.usual)
-          and templates.has(key_keeping_width(@template(done)))
-      }
-    }
-
-    invariant every done: Phrase, other: Phrase {
-      if Int(done) < at and Int(other) < at and done != other {
-        key_keeping_width(@template(done)) != key_keeping_width(@template(other))
-      }
-    }
-
-    template = @template(phrase)
-    @reserve(template, edit templates)
-    @vet_slots(template, like: phrase.usual)
-  }
-}
-
-// A field that can't have bounds is ranked by a check, so it leaves their words free for one.
-fn Field.vet_checks(self) {
-  claim if succeeds { @has_legible_checks() }
-
-  var templates = Set.of(@usable_phrases().map(phrase => key_keeping_width(@template(phrase))))
-  var check_names = Set<Text>()
-  for check in @checks {
-    if check_names.has(check.name) { @refuse(check.name, :repeated) }
-    check_names.add(check.name)
-
-    model = if check.passes.contains(value_slot) { value_slot } else { "" }
-    for template in [check.passes, check.does_not_pass] {
-      @reserve(template, edit templates)
-      @vet_slots(template, like: model)
-    }
-  }
-}
-
-fn Field.vet_kind(self) {
-  claim if succeeds { @has_legible_kind() }
-
-  match @kind {
-    :number(unit) => {
-      for words in [unit.before, unit.after, unit.after_one else ""] { @vet_printable(words) }
-    }
-    :choice(labels) => {
-      var seen = Set<Text>()
-      for _, label in labels {
-        invariant every code, done in labels {
-          _rest.has(code) or (is_printable(done) and seen.has(key_keeping_width(done)))
-        }
-
-        invariant every code, done in labels {
-          every other_code, other in labels {
-            _rest.has(code)
-              or _rest.has(other_code)
-              or code == other_code
-              or key_keeping_width(done) != key_keeping_width(other)
-          }
-        }
-
-        @reserve(label, edit seen)
-      }
-    }
-    :date | :text => {}
-  }
-}
-
-// Adds words to those in use.
-fn Field.reserve(self, words: Str, edit in_use: Set<Text>) {
-  claim if succeeds {
-    is_printable(words) and not (old in_use).has(key_keeping_width(words))
-  }
-
-  claim if succeeds {
-    every used: Text {
-      in_use.has(used) == ((old in_use).has(used) or used == key_keeping_width(words))
-    }
-  }
-
-  @vet_printable(words)
-  key = key_keeping_width(words)
-  if key.is_empty() { @refuse(words, :blank) }
-  if in_use.has(key) { @refuse(words, :repeated) }
-  in_use.add(key)
-}
-
-// A line break could pass for another line of an outline.
-fn Field.vet_printable(self, words: Str) {
-  claim succeeds == is_printable(words)
-
-  if words.chars.any(char => char.is_unsafe_to_print()) { @refuse(words, :unprintable) }
-}
-
-fn Field.vet_slots(self, template: Str, like: Str) {
-  claim succeeds == has_slots_of(template, like)
-
-  if slots.any(slot => template.count(slot) != like.count(slot)) { @refuse(template, :wrong_slots) }
-}
-
-fn Field.refuse(self, words: Str, reason: TableFault) {
-  fail TableError { field: @name, words, reason }
-}
-
-spec fn have_distinct_subjects(fields: Map<Text, Field>) -> Bool {
-  every name, field in fields {
-    every other_name, other in fields {
-      name == other_name or key_keeping_width(field.subject) != key_keeping_width(other.subject)
-    }
-  }
-}
-
 // Whether the two are the same, apart from their replaced phrases.
 pub spec fn Field.describes_as(self, other: Field) -> Bool {
   @subject == other.subject
@@ -301,51 +161,4 @@ pub spec fn Field.describes_as(self, other: Field) -> Bool {
 
 // Whether each of the field's words stays on one line, and its phrases show their values and can be
 // told apart.
-pub spec fn Field.is_legible(self) -> Bool {
-  is_printable(@subject)
-    and @has_legible_phrases()
-    and @has_legible_checks()
-    and @has_legible_kind()
-}
-
-spec fn Field.has_legible_phrases(self) -> Bool {
-  every phrase: Phrase {
-    is_printable(@template(phrase))
-      and has_slots_of(@template(phrase), phrase.usual)
-      and every other: Phrase {
-        phrase == other
-          or key_keeping_width(@template(phrase)) != key_keeping_width(@template(other))
-      }
-  }
-}
-
-spec fn Field.has_legible_checks(self) -> Bool {
-  every check in @checks {
-    is_printable(check.passes) and is_printable(check.does_not_pass)
-  }
-}
-
-spec fn Field.has_legible_kind(self) -> Bool {
-  match @kind {
-    :number(unit) => is_printable(unit.before)
-      and is_printable(unit.after)
-      and if unit.after_one is some(words) { is_printable(words) } else { true }
-    :choice(labels) => every code, label in labels {
-      is_printable(label) and every other_code, other in labels {
-        code == other_code or key_keeping_width(label) != key_keeping_width(other)
-      }
-    }
-    :date | :text => true
-  }
-}
-
-spec fn is_printable(words: Str) -> Bool {
-  every char in words.chars { not char.is_unsafe_to_print() }
-}
-
-spec fn has_slots_of(template: Str, model: Str) -> Bool {
-  template.count(value_slot) == model.count(value_slot)
-    and template.count(values_slot) == model.count(values_slot)
-    and template.count(low_slot) == model.count(low_slot)
-    and template.count(high_slot) == model.count(high_slot)
-}
+pub spec fn Field.is_legible(self) -> Bool { has_legible_words(self) }
