@@ -136,3 +136,10 @@ test "a date's last words share their 'is' only while they're the built-in ones"
   expect say_either(Field { ..joined, phrases: own }, parts)
     == `Joining date either is before 2027-03-01 or is 2027-06-01 at the soonest, and country is "France".`
 }
+
+test "a range that begins with either of its ends isn't put beside another value" {
+  (template, words) =
+    each(("is <low> to <high>", "13 to 19"), ("is <high> down to <low>", "19 down to 13"))
+  expect say_either(code_with(:between_including_both, template), [:equal(n(1)), teens])
+    == "Code either is 1 or is {words}, and country is \"France\"."
+}

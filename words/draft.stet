@@ -7,14 +7,17 @@ import ../logic/predicate { Predicate }
 import ../logic/simplify { Clause, Simplified, simplified }
 import ./condition_vetting { ConditionError, is_describable, vet }
 import ./denials { sounds_true_of_missing }
-import ./ending { Ending, ending_of }
 import ./form { Form, form_of }
 import ./phrases { Field, PhraseTable }
+import ./shared_is { ValuePlace, value_place_of }
 import ./wording { worded }
 
 // Each phrase is somewhere under one `about`, which has its subject. Only a whole draft can be an
 // empty group.
-pub type Draft = phrase(Text, Form, Ending) | about(Text, Draft) | group(Joiner, List<Draft>)
+pub type Draft = phrase(Phrasing) | about(Text, Draft) | group(Joiner, List<Draft>)
+
+// One comparison in words, with what a layout has to know about them.
+pub data Phrasing { words: Text, form: Form, value_place: ValuePlace? }
 
 pub fn drafted(condition: Condition, phrase_table: PhraseTable, logic: Logic) -> Draft
     fails ConditionError {
@@ -54,11 +57,11 @@ fn phrases_of(predicate: Predicate, field: Field, plain_codes: Set<Text>) -> Dra
 
   match predicate {
     :group(joiner, parts) => :group(joiner, parts.map(part => phrases_of(part, field, plain_codes)))
-    :leaf(comparison) => :phrase(
-      worded(field, comparison, plain_codes),
-      form_of(field, comparison),
-      ending_of(field, comparison),
-    )
+    :leaf(comparison) => :phrase(Phrasing {
+      words: worded(field, comparison, plain_codes),
+      form: form_of(field, comparison),
+      value_place: value_place_of(field, comparison),
+    })
   }
 }
 
@@ -98,7 +101,7 @@ pub spec fn Draft.states(self, tree: Simplified, phrase_table: PhraseTable) -> B
         inner.is_wording_of(said, field, phrase_table.plain_codes(clause.field))
           and reads_as(said, clause, field)
       }
-    :phrase(_, _, _) => false
+    :phrase(_) => false
   }
 }
 
@@ -129,11 +132,11 @@ spec fn Draft.is_wording_of(
       and own_joiner == joiner
       and drafts.size == parts.size
       and every i in 0..drafts.size { drafts[i].is_wording_of(parts[i], field, plain_codes) }
-    :phrase(words, form, _) => predicate is :leaf(comparison)
+    :phrase(phrasing) => predicate is :leaf(comparison)
       and worded(field, comparison, plain_codes) returns _
       and form_of(field, comparison) returns _
-      and words == worded(field, comparison, plain_codes)
-      and form == form_of(field, comparison)
+      and phrasing.words == worded(field, comparison, plain_codes)
+      and phrasing.form == form_of(field, comparison)
     :about(_, _) => false
   }
 }

@@ -1,15 +1,13 @@
 // Finds the words in a phrase table that could be mistaken for the condition's own grouping.
 
-import unicode
 import ../logic/condition { Comparison }
-import ./phrases { Field, high_slot, low_slot, value_slot, values_slot }
+import ./phrases { Field, high_slot, low_slot, values_slot }
 import ./spelling { letter_runs, undisguised }
 import ./wording { is_quote_mark, template_for }
 
 // A list has an "or" of its own, which its "one of" or "none of" marks. A loose phrase has a joiner
-// that nothing marks, as "is red or amber" does, so it never shares a line with another. A
-// phrase that's `value_first` is plain too, but has only "is" before its value.
-pub type Form = plain | value_first | list | loose
+// that nothing marks, as "is red or amber" does, so it never shares a line with another.
+pub type Form = plain | list | loose
 
 const grouping_words: List<Text> = [
   "and", "or", "nor", "but", "either", "neither", "both", "unless", "except",
@@ -24,15 +22,14 @@ pub fn form_of(field: Field, comparison: Comparison) -> Form {
   template = template_for(field, comparison)
   if could_group(field.subject) or has_loose_unit(field) { return :loose }
 
-  unlisted: Form = if has_value_first(template) { :value_first } else { :plain }
   match comparison {
     :one_of(_) | :none_of(_) => if marks_its_list(template) and not could_group(template) {
       :list
     } else {
       :loose
     }
-    :between(_, _) => if could_group(without_range_joiner(template)) { :loose } else { unlisted }
-    else => if could_group(template) { :loose } else { unlisted }
+    :between(_, _) => if could_group(without_range_joiner(template)) { :loose } else { :plain }
+    else => if could_group(template) { :loose } else { :plain }
   }
 }
 
@@ -60,14 +57,6 @@ fn marks_its_list(template: Str) -> Bool {
   ["one", "any", "none"].any(count => template.contains(" {count} of {values_slot}"))
 }
 
-// Whether the word after "is" has a placeholder or digits, as in "is $<low> up" or "is 3 digits
-// long".
-fn has_value_first(template: Str) -> Bool {
-  ["is", word, ..] = unicode.words(template) else return false
-  [value_slot, low_slot, high_slot].any(slot => word.contains(slot))
-    or word.chars.any(char => unicode.is_digit(char))
-}
-
 fn has_loose_unit(field: Field) -> Bool {
   :number(unit) = field.kind else return false
   could_group(unit.before)
@@ -90,5 +79,6 @@ pub fn could_group(words: Str) -> Bool {
 // A quote mark counts, since it could make the rest of the line look like a value.
 fn has_joiner(words: Str) -> Bool {
   words.chars.any(char => char is ',' | '、' | ';' | '&' or is_quote_mark(char))
-    or letter_runs(words).any(word => grouping_words.has(word.lower_ascii()))
+    or letter_runs(words)
+      .any(word => grouping_words.any(joiner => word.equals_no_case_ascii(joiner)))
 }

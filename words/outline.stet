@@ -29,7 +29,7 @@ fn add_lines(edit lines: List<Line>, draft: Draft, depth: Size) {
   (text, parts) = match draft {
     :group(joiner, parts) => (Text(heading(joiner)), parts[..])
     :about(subject, :group(joiner, parts)) => ("for {subject}, {heading(joiner)}", parts[..])
-    :about(_, _) | :phrase(_, _, _) => panic("a single comparison always fits on a line")
+    :about(_, _) | :phrase(_) => panic("a single comparison always fits on a line")
   }
 
   lines.push(Line { depth, text })

@@ -7,6 +7,7 @@ import unicode
 import ../logic/joiner { Joiner }
 import ./draft { Draft }
 import ./form { Form }
+import ./shared_is { can_share_is }
 import ./wording { series }
 
 pub fn sentence_of(draft: Draft) -> Text? {
@@ -23,7 +24,7 @@ pub fn run_together(draft: Draft) -> Text? {
   claim (result is not none) == fits_on_a_line(draft)
 
   match draft {
-    :phrase(words, _, _) => words
+    :phrase(phrasing) => phrasing.words
     // allow(deep-input): it's no deeper than the tree that the caller built.
     :about(subject, inner) => "{subject} {try run_together(inner)}"
     :group(:all_of, []) => "every case matches"
@@ -36,7 +37,7 @@ fn has_loose_words(draft: Draft) -> Bool {
   claim result == not is_free_of_loose_words(draft)
 
   match draft {
-    :phrase(_, form, _) => form is :loose
+    :phrase(phrasing) => phrasing.form is :loose
     :about(_, inner) => has_loose_words(inner)
     :group(_, parts) => parts.any(has_loose_words)
   }
@@ -57,7 +58,7 @@ fn unmarked(joiner: Joiner, parts: [Draft]) -> Text? {
   }
 
   // Items that have joiners of their own are set apart more firmly.
-  if parts.all(part => single_form(part) is some(:plain | :value_first)) {
+  if parts.all(part => single_form(part) is some(:plain)) {
     series(items, joiner.word)
   } else {
     items.join(", {joiner.word} ")
@@ -71,7 +72,7 @@ fn as_part_of(outer: Joiner, draft: Draft) -> Text? {
   }
 
   match draft {
-    :phrase(words, _, _) => words
+    :phrase(phrasing) => phrasing.words
     :about(subject, inner) => "{subject} {try as_part_of(outer, inner)}"
     :group(joiner, parts) => if joiner == outer {
       unmarked(joiner, parts)
@@ -103,22 +104,6 @@ fn marked(joiner: Joiner, parts: [Draft]) -> Text? {
   "{joiner.marker} {series(items, joiner.word)}"
 }
 
-// "Is either missing or 5" reads better than "either is missing or is 5". But two values aren't put
-// side by side, since in "is either May 1 or June 1 at the earliest" the last words could cover
-// both.
-fn can_share_is(parts: [Draft]) -> Bool {
-  parts.all(part => part is :phrase(words, _, _) and words.starts_with("is "))
-    and parts.count(part => part is :phrase(_, :value_first, _)) <= 1
-    and not could_cover_another_value(parts)
-}
-
-// "Is either less than 5 or 8 digits long" would read as "less than 5 digits long". That works
-// forward too, as in "is either 8 digits long or over 12".
-fn could_cover_another_value(parts: [Draft]) -> Bool {
-  parts.any(part => part is :phrase(_, _, :own_words))
-    and parts.count(part => part is :phrase(_, _, :value | :own_words)) > 1
-}
-
 // Returns none unless the draft is a single comparison.
 fn single_form(draft: Draft) -> Form? {
   claim (result is not none) == is_single(draft)
@@ -126,7 +111,7 @@ fn single_form(draft: Draft) -> Form? {
   claim if result is not none { fits_on_a_line(draft) }
 
   match draft {
-    :phrase(_, form, _) => form
+    :phrase(phrasing) => phrasing.form
     :about(_, inner) => single_form(inner)
     :group(_, _) => none
   }
@@ -145,7 +130,7 @@ pub fn capitalized(text: Str) -> Text {
 // The rule for a sentence, as README.md gives it.
 pub spec fn fits_on_a_line(draft: Draft) -> Bool {
   match draft {
-    :phrase(_, _, _) => true
+    :phrase(_) => true
     :about(_, inner) => fits_on_a_line(inner)
     :group(joiner, _) => is_free_of_loose_words(draft) and fits_under(joiner, draft)
   }
@@ -153,7 +138,7 @@ pub spec fn fits_on_a_line(draft: Draft) -> Bool {
 
 spec fn is_free_of_loose_words(draft: Draft) -> Bool {
   match draft {
-    :phrase(_, form, _) => form is :plain | :value_first | :list
+    :phrase(phrasing) => phrasing.form is :plain | :list
     :about(_, inner) => is_free_of_loose_words(inner)
     :group(_, parts) => parts.all(part => is_free_of_loose_words(part))
   }
@@ -162,7 +147,7 @@ spec fn is_free_of_loose_words(draft: Draft) -> Bool {
 // Whether each group has the line's own joiner, or can be marked where it begins and ends.
 spec fn fits_under(top: Joiner, draft: Draft) -> Bool {
   match draft {
-    :phrase(_, _, _) => true
+    :phrase(_) => true
     :about(_, inner) => fits_under(top, inner)
     :group(joiner, parts) if joiner != top => can_be_marked(joiner, parts)
     :group(_, parts) =>
@@ -177,11 +162,12 @@ spec fn can_be_marked(joiner: Joiner, parts: [Draft]) -> Bool {
 }
 
 spec fn is_single(draft: Draft) -> Bool {
-  draft is :phrase(_, _, _) or (draft is :about(_, inner) and is_single(inner))
+  draft is :phrase(_) or (draft is :about(_, inner) and is_single(inner))
 }
 
 spec fn is_list(draft: Draft) -> Bool {
-  draft is :phrase(_, :list, _) or (draft is :about(_, inner) and is_list(inner))
+  (draft is :phrase(phrasing) and phrasing.form is :list)
+    or (draft is :about(_, inner) and is_list(inner))
 }
 
 spec fn begins_with_marker(text: Str, joiner: Joiner) -> Bool {
