@@ -5,8 +5,8 @@ import ../logic/condition { Case, Check }
 import ../logic/predicate { Predicate }
 import ../logic/simplify { Clause, Simplified }
 import ./draft { draft_of }
+import ./fit { can_run_together }
 import ./phrases { PhraseTable }
-import ./sentence { run_together }
 import ./wording { worded, worded_value }
 
 // `field` is the field's name, and `text` is one line, such as "age is 17".
@@ -44,7 +44,7 @@ fn add_fields(edit by_field: Map<Text, Mentions>, tree: Simplified, phrase_table
 fn Mentions.add_clause(edit self, clause: Clause, phrase_table: PhraseTable) {
   if clause.predicate is :group(_, parts) and parts.any(part => part is :group(_, _)) {
     checks = parts.filter_map(yes_or_no_check)
-    if not checks.is_empty() and run_together(draft_of(:leaf(clause), phrase_table)) is not none {
+    if not checks.is_empty() and can_run_together(draft_of(:leaf(clause), phrase_table)) {
       @checks.extend(checks)
     }
   }

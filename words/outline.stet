@@ -2,6 +2,7 @@
 
 import ../logic/joiner { Joiner }
 import ./draft { Draft }
+import ./fit { can_run_together }
 import ./sentence { capitalized, run_together }
 
 // A line belongs to the nearest one above it that has a smaller depth. Only the first has depth 0.
@@ -20,11 +21,7 @@ fn add_lines(edit lines: List<Line>, draft: Draft, depth: Size) {
   claim lines.size > (old lines).size and lines[..(old lines).size] == old lines
   claim is_nested_under(lines[(old lines).size..], depth)
 
-  // Only what's said about a single subject shares a line.
-  is_compound = draft is :group(_, [_, ..])
-  if not is_compound and run_together(draft) is some(text) {
-    return lines.push(Line { depth, text })
-  }
+  if gets_one_line(draft) { return lines.push(Line { depth, text: run_together(draft) }) }
 
   (text, parts) = match draft {
     :group(joiner, parts) => (Text(heading(joiner)), parts[..])
@@ -34,6 +31,11 @@ fn add_lines(edit lines: List<Line>, draft: Draft, depth: Size) {
 
   lines.push(Line { depth, text })
   for part in parts { add_lines(edit lines, part, depth + 1) }
+}
+
+// In an outline, only what's said about a single subject shares a line.
+fn gets_one_line(draft: Draft) -> Bool {
+  draft is not :group(_, [_, ..]) and can_run_together(draft)
 }
 
 // Whether the first line has this depth, and the rest are under it with no level skipped.
