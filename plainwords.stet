@@ -166,9 +166,10 @@ pub fn explain_case(
   vet(condition, phrase_table)
   required = vet_case(case, condition, phrase_table)
   judgment = judged(simplified(condition, logic, required), case, required)
+  reasons = draft_of(judgment.reasons, phrase_table)
   Decision {
     verdict: if judgment.is_met { :accepted } else { :rejected },
-    reasons: laid_out(draft_of(judgment.reasons, phrase_table)),
-    facts: facts_of(judgment.reasons, case, phrase_table),
+    reasons: laid_out(reasons),
+    facts: facts_of(reasons, case, phrase_table),
   }
 }

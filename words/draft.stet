@@ -1,6 +1,6 @@
 // A simplified condition whose comparisons are in words, but whose layout isn't chosen yet.
 
-import ../logic/condition { Case, Condition, Entry, Logic }
+import ../logic/condition { Case, Comparison, Condition, Entry, Logic }
 import ../logic/joiner { Joiner }
 import ../logic/missing { led_by, seems_to_accept_missing, spelled_out }
 import ../logic/predicate { Predicate }
@@ -14,10 +14,24 @@ import ./wording { worded }
 
 // Each phrase is somewhere under one `about`, which has its subject. Only a whole draft can be an
 // empty group.
-pub type Draft = phrase(Phrasing) | about(Text, Draft) | group(Joiner, List<Draft>)
+pub type Draft = phrase(Phrasing) | about(Subject, Draft) | group(Joiner, List<Draft>)
 
-// One comparison in words, with what a layout has to know about them.
-pub data Phrasing { words: Text, form: Form, value_place: ValuePlace? }
+// `field` is the field's name, and `words` is what people call it.
+pub data Subject { field: Text, words: Text }
+
+// One comparison in words, with what the layouts and the facts have to know about it.
+pub data Phrasing { words: Text, form: Form, value_place: ValuePlace?, question: Question }
+
+// What a comparison asks of a case. A check with no operand is a yes-or-no one, and has its name.
+pub type Question = presence | yes_or_no(Text) | value
+
+fn question_of(comparison: Comparison) -> Question {
+  match comparison {
+    :missing | :present => :presence
+    :passes(check) | :does_not_pass(check) if check.operand is none => :yes_or_no(check.name)
+    else => :value
+  }
+}
 
 pub fn drafted(condition: Condition, phrase_table: PhraseTable, logic: Logic) -> Draft
     fails ConditionError {
@@ -37,7 +51,8 @@ pub fn draft_of(tree: Simplified, phrase_table: PhraseTable) -> Draft {
     :leaf(clause) => {
       field = phrase_table.field(clause.field) else panic("the field was vetted")
       predicate = as_said(clause, field)
-      :about(field.subject, phrases_of(predicate, field, phrase_table.plain_codes(clause.field)))
+      subject = Subject { field: clause.field, words: field.subject }
+      :about(subject, phrases_of(predicate, field, phrase_table.plain_codes(clause.field)))
     }
   }
 }
@@ -61,6 +76,7 @@ fn phrases_of(predicate: Predicate, field: Field, plain_codes: Set<Text>) -> Dra
       words: worded(field, comparison, plain_codes),
       form: form_of(field, comparison),
       value_place: value_place_of(field, comparison),
+      question: question_of(comparison),
     })
   }
 }
@@ -96,7 +112,8 @@ pub spec fn Draft.states(self, tree: Simplified, phrase_table: PhraseTable) -> B
       and every i in 0..drafts.size { drafts[i].states(parts[i], phrase_table) }
     :about(subject, inner) => tree is :leaf(clause)
       and phrase_table.field(clause.field) is some(field)
-      and subject == field.subject
+      and subject.field == clause.field
+      and subject.words == field.subject
       and any said: Predicate {
         inner.is_wording_of(said, field, phrase_table.plain_codes(clause.field))
           and reads_as(said, clause, field)

@@ -1,7 +1,7 @@
 import time
 import ../logic/condition { Condition, Entry }
-import ../logic/simplify { simplified }
 import ../logic/value { Value }
+import ./draft { drafted }
 import ./phrases { Field, Phrase }
 import ./sample_table { n, sample_table }
 
@@ -12,8 +12,8 @@ fn present(field: Str) -> Condition { :field(field, :present) }
 fn fact_text(name: Str, value: Value?, phrase_table: PhraseTable = sample_table()) -> Text {
   var case = Map<Text, Entry>()
   if value is some(given) { case[name] = Entry { value: given } }
-  [fact] = facts_of(simplified(present(name), :sql, Set()), case, phrase_table)
-    else panic("one field has one fact")
+  [fact] = facts_of(drafted(present(name), phrase_table, :sql), case, phrase_table)
+    else panic("being present or missing takes one fact")
   expect fact.field == name
   fact.text
 }
@@ -62,8 +62,8 @@ test "a fact uses the field's own phrases, or the table's" {
   expect fact_text("tier", Value.text("x"), phrase_table) == `the plan has the unlisted code "x"`
 }
 
-test "each field has one fact, in the order of the text and not of the condition" {
+test "fields come in the order of the text, and not of the condition" {
   rule = Condition.all_of([:any_of([present("stay"), present("email")]), present("email")])
-  facts = facts_of(simplified(rule, :sql, Set()), Map(), sample_table())
+  facts = facts_of(drafted(rule, sample_table(), :sql), Map(), sample_table())
   expect facts.map(fact => fact.field) == ["email", "stay"]
 }

@@ -19,6 +19,11 @@ pub fn can_run_together(draft: Draft) -> Bool {
   }
 }
 
+// In an outline, only what's said about a single subject shares a line.
+pub fn gets_one_outline_line(draft: Draft) -> Bool {
+  draft is not :group(_, [_, ..]) and can_run_together(draft)
+}
+
 fn has_loose_words(draft: Draft) -> Bool {
   claim result == not is_free_of_loose_words(draft)
 

@@ -2,7 +2,7 @@
 
 import ../logic/joiner { Joiner }
 import ./draft { Draft }
-import ./fit { can_run_together }
+import ./fit { gets_one_outline_line }
 import ./sentence { capitalized, run_together }
 
 // A line belongs to the nearest one above it that has a smaller depth. Only the first has depth 0.
@@ -21,21 +21,16 @@ fn add_lines(edit lines: List<Line>, draft: Draft, depth: Size) {
   claim lines.size > (old lines).size and lines[..(old lines).size] == old lines
   claim is_nested_under(lines[(old lines).size..], depth)
 
-  if gets_one_line(draft) { return lines.push(Line { depth, text: run_together(draft) }) }
+  if gets_one_outline_line(draft) { return lines.push(Line { depth, text: run_together(draft) }) }
 
   (text, parts) = match draft {
     :group(joiner, parts) => (Text(heading(joiner)), parts[..])
-    :about(subject, :group(joiner, parts)) => ("for {subject}, {heading(joiner)}", parts[..])
+    :about(subject, :group(joiner, parts)) => ("for {subject.words}, {heading(joiner)}", parts[..])
     :about(_, _) | :phrase(_) => panic("a single comparison always fits on a line")
   }
 
   lines.push(Line { depth, text })
   for part in parts { add_lines(edit lines, part, depth + 1) }
-}
-
-// In an outline, only what's said about a single subject shares a line.
-fn gets_one_line(draft: Draft) -> Bool {
-  draft is not :group(_, [_, ..]) and can_run_together(draft)
 }
 
 // Whether the first line has this depth, and the rest are under it with no level skipped.

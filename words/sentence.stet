@@ -4,6 +4,7 @@ import unicode
 import ../logic/joiner { Joiner }
 import ./draft { Draft }
 import ./fit { can_run_together, fits_on_a_line, single_form }
+import ./order { line_order }
 import ./shared_is { can_share_is }
 import ./wording { series }
 
@@ -25,7 +26,7 @@ pub fn run_together(draft: Draft) -> Text {
   match draft {
     :phrase(phrasing) => phrasing.words
     // allow(deep-input): it's no deeper than the tree that the caller built.
-    :about(subject, inner) => "{subject} {run_together(inner)}"
+    :about(subject, inner) => "{subject.words} {run_together(inner)}"
     :group(:all_of, []) => "every case matches"
     :group(:any_of, []) => "no case matches"
     :group(joiner, parts) => unmarked(joiner, parts)
@@ -35,11 +36,7 @@ pub fn run_together(draft: Draft) -> Text {
 fn unmarked(joiner: Joiner, parts: [Draft]) -> Text {
   claim terminates
 
-  // Nothing would show where a subgroup ends if more followed it, so it goes last.
-  subgroups = parts.filter(part => part is :group(_, _))
-  items = (parts.filter(part => part is not :group(_, _)) + subgroups).map(
-    part => as_part_of(joiner, part)
-  )
+  items = line_order(parts).map(at => as_part_of(joiner, parts[at]))
 
   // Items that have joiners of their own are set apart more firmly.
   if parts.all(part => single_form(part) is some(:plain)) {
@@ -54,7 +51,7 @@ fn as_part_of(outer: Joiner, draft: Draft) -> Text {
 
   match draft {
     :phrase(phrasing) => phrasing.words
-    :about(subject, inner) => "{subject} {as_part_of(outer, inner)}"
+    :about(subject, inner) => "{subject.words} {as_part_of(outer, inner)}"
     :group(joiner, parts) => if joiner == outer {
       unmarked(joiner, parts)
     } else {
