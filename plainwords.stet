@@ -64,10 +64,7 @@ pub fn explain(condition: Condition, phrase_table: PhraseTable, logic: Logic) ->
   claim succeeds == is_describable(condition, phrase_table)
   claim if succeeds {
     any draft: Draft {
-      draft.describes(condition, phrase_table, logic) and match result {
-        :sentence(text) => sentence_of(draft) == text
-        :outline(lines) => sentence_of(draft) is none and lines == outline_of(draft)
-      }
+      draft.describes(condition, phrase_table, logic) and result.is_layout_of(draft)
     }
   }
 

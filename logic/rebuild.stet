@@ -2,7 +2,7 @@
 
 import ./condition { Case, Condition, Logic }
 import ./joiner { Joiner }
-import ./missing { seems_to_accept_missing, spelled_out }
+import ./missing { NoWords, lets_missing_through, spelled_out }
 import ./predicate { Predicate }
 import ./simplify { Simplified, has_all }
 
@@ -17,7 +17,7 @@ pub fn rebuilt(tree: Simplified, required: Set<Text>) -> Condition {
 
   match tree {
     :leaf(clause) if required.has(clause.field) => about(clause.field, clause.predicate)
-    :leaf(clause) => about(clause.field, spelled_out(clause))
+    :leaf(clause) => about(clause.field, spelled_out(clause, NoWords {}))
     :group(joiner, parts) => grouped(joiner, parts.map(part => rebuilt(part, required)))
   }
 }
@@ -28,7 +28,7 @@ fn about(field: Str, predicate: Predicate) -> Condition {
   claim every case: Case, logic: Logic {
     result.accepts(case, logic) == match case.get(field) {
       some(entry) => predicate.holds(entry)
-      none => seems_to_accept_missing(predicate, logic)
+      none => lets_missing_through(predicate, logic)
     }
   }
 

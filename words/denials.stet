@@ -1,31 +1,19 @@
 // Finds the phrases that a reader could take to be true of a missing value, as some take "is not".
 
 import ../logic/condition { Comparison }
-import ../logic/predicate { Predicate }
+import ../logic/missing { Words }
 import ./phrases { Field }
 import ./spelling { any_word_with_apostrophes, key_ignoring_width }
 import ./wording { has_own_words, template_for }
 
 const denying_words: List<Text> = ["not", "no", "never", "cannot"]
 
-// Whether such a reader would expect a missing value to pass, going by the field's own words as
-// well as by the comparisons that they stand for.
-pub fn sounds_true_of_missing(predicate: Predicate, field: Field) -> Bool {
-  claim terminates
+pub data FieldWords { field: read Field }
 
-  match predicate {
-    :leaf(comparison) =>
-      comparison.answer_if_missing(:two_valued) == true or is_worded_as_denial(field, comparison)
-    :group(:all_of, parts) => parts.all(part => sounds_true_of_missing(part, field))
-    :group(:any_of, parts) => parts.any(part => sounds_true_of_missing(part, field))
+pub FieldWords is Words {
+  fn is_denial(self, comparison: Comparison) -> Bool {
+    has_own_words(@field, comparison) and has_denial(template_for(@field, comparison))
   }
-}
-
-// "Is not blank" says outright what happens to a missing value.
-fn is_worded_as_denial(field: Field, comparison: Comparison) -> Bool {
-  comparison is not :missing | :present
-    and has_own_words(field, comparison)
-    and has_denial(template_for(field, comparison))
 }
 
 fn has_denial(template: Str) -> Bool {

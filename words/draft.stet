@@ -2,11 +2,11 @@
 
 import ../logic/condition { Case, Comparison, Condition, Entry, Logic }
 import ../logic/joiner { Joiner }
-import ../logic/missing { led_by, seems_to_accept_missing, spelled_out }
+import ../logic/missing { leaves_doubt, lets_missing_through, spelled_out }
 import ../logic/predicate { Predicate }
 import ../logic/simplify { Clause, Simplified, simplified }
 import ./condition_vetting { ConditionError, is_describable, vet }
-import ./denials { sounds_true_of_missing }
+import ./denials { FieldWords }
 import ./form { Form, form_of }
 import ./phrases { Field, PhraseTable }
 import ./shared_is { ValuePlace, value_place_of }
@@ -57,14 +57,11 @@ pub fn draft_of(tree: Simplified, phrase_table: PhraseTable) -> Draft {
   }
 }
 
-// A field's own words, such as "is not expired", can leave a doubt where its comparisons don't.
 fn as_said(clause: Clause, field: Field) -> Predicate {
   claim reads_as(result, clause, field)
 
   if not field.can_be_missing { return clause.predicate }
-  said = spelled_out(clause)
-  is_misleading = not clause.accepts_missing and sounds_true_of_missing(said, field)
-  if is_misleading { led_by(:present, :all_of, said) } else { said }
+  spelled_out(clause, FieldWords { field })
 }
 
 fn phrases_of(predicate: Predicate, field: Field, plain_codes: Set<Text>) -> Draft {
@@ -126,16 +123,15 @@ pub spec fn Draft.states(self, tree: Simplified, phrase_table: PhraseTable) -> B
 spec fn reads_as(said: Predicate, clause: Clause, field: Field) -> Bool {
   (every entry: Entry { said.holds(entry) == clause.predicate.holds(entry) })
     and if field.can_be_missing {
-      (every reader: Logic {
-        seems_to_accept_missing(said, reader) == clause.accepts_missing
-      }) and (clause.accepts_missing or never_suggests_missing(said, field))
+      (every reader: Logic { lets_missing_through(said, reader) == clause.accepts_missing })
+        and (clause.accepts_missing or never_suggests_missing(said, field))
     } else {
       true
     }
 }
 
 spec fn never_suggests_missing(said: Predicate, field: Field) -> Bool {
-  if sounds_true_of_missing(said, field) returns is_suggested { not is_suggested }
+  if leaves_doubt(said, FieldWords { field }) returns is_suggested { not is_suggested }
 }
 
 spec fn Draft.is_wording_of(
