@@ -18,6 +18,10 @@ fn Search.line(self, key: Str) -> Text {
   if @ignores_punctuation { words_of(key).join(" ") } else { key }
 }
 
+fn Search.verb(self, key: Str) -> Str {
+  if @ignores_punctuation { words_of(key).first() else "" } else { first_word(key) }
+}
+
 fn Search.templates(self, field: Field) -> List<Str> {
   field.templates(if @counts_unused_bounds { Phrase.all } else { field.usable_phrases() })
 }
@@ -32,8 +36,8 @@ pub type Openings {
   longest_subject: Size = 0,
 }
 
-// Most fields have the same phrases, so `lines` keeps the line for each.
-fn openings_of(fields: Map<Text, Field>, search: Search, edit lines: Map<Text, Text>) -> Openings {
+// Most fields have the same phrases, so `keys` keeps each one's key.
+fn openings_of(fields: Map<Text, Field>, search: Search, edit keys: Map<Text, Text>) -> Openings {
   var openings = Openings {}
   for _, field in fields {
     subject = search.line(key_ignoring_width(field.subject))
@@ -42,11 +46,8 @@ fn openings_of(fields: Map<Text, Field>, search: Search, edit lines: Map<Text, T
     edit verbs = openings.verbs_by_subject.get_or_insert(subject, Set())
     for template in search.templates(field) {
       if template.starts_with("is ") { continue }
-      verbs.add(
-        first_word(
-          lines.get_or_insert_by(template, () => search.line(key_ignoring_width(template)))
-        )
-      )
+      key = keys.get_or_insert_by(template, () => key_ignoring_width(template))
+      verbs.add(search.verb(key))
     }
   }
 
@@ -67,8 +68,8 @@ fn Openings.find(self, line: Str, own: Str = "", from: Size = 0) -> Opening? {
 }
 
 pub fn openings_for_labels(fields: Map<Text, Field>) -> Openings {
-  var lines = Map<Text, Text>()
-  openings_of(fields, :in_labels, edit lines)
+  var keys = Map<Text, Text>()
+  openings_of(fields, :in_labels, edit keys)
 }
 
 // Whether an opening begins at any of a label's words. "Reason is one of fraud or age is under 18"
@@ -83,13 +84,13 @@ pub fn Openings.has_one_in_label(self, key: Str) -> Bool {
 // Refuses a phrase that reads as a condition on another field. A subject is stated once for all
 // that a group says about it, so a phrase can come straight after a joiner, where a subject could.
 pub fn vet_openings(fields: Map<Text, Field>) fails TableError {
-  var lines = Map<Text, Text>()
-  openings = openings_of(fields, :in_phrases, edit lines)
+  var keys = Map<Text, Text>()
+  openings = openings_of(fields, :in_phrases, edit keys)
   for name, field in fields {
     own = key_ignoring_width(field.subject)
     for template in Search.in_phrases.templates(field) {
-      line = lines.get_or_insert_by(template, () => key_ignoring_width(template))
-      found = openings.find(line, own) else openings.find("{own} {line}", own, from: own.size)
+      key = keys.get_or_insert_by(template, () => key_ignoring_width(template))
+      found = openings.find(key, own) else openings.find("{own} {key}", own, from: own.size)
       if found is not none { fail refusal(name, template) }
     }
   }
