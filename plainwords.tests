@@ -1,4 +1,4 @@
-import ./logic/samples { draw_condition }
+import ./tests/helpers/samples { draw_condition }
 
 test "a simplified condition says for itself what happens to a missing value" {
   not_adult = Condition.negated(:field("age", :at_least(Value.whole(18))))

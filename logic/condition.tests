@@ -1,4 +1,4 @@
-import ./samples { draw_case, draw_condition }
+import ../tests/helpers/samples { draw_case, draw_condition }
 
 fn aged(years: Int) -> Case { Map.of_pairs([("age", Entry { value: Value.whole(years) })]) }
 

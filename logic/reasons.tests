@@ -1,5 +1,5 @@
 import ./condition { Condition, Logic }
-import ./samples { draw_case, draw_condition }
+import ../tests/helpers/samples { draw_case, draw_condition }
 import ./simplify { simplified }
 import ./value { Value }
 

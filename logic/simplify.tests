@@ -1,4 +1,4 @@
-import ./samples { draw_condition }
+import ../tests/helpers/samples { draw_condition }
 import ./value { Bound, Value }
 
 const adult = Condition.field("age", :at_least(Value.whole(18)))

@@ -4,7 +4,7 @@ import sim
 import plainwords {
   Check, CheckPhrases, Condition, Field, Phrase, PhraseTable, TableError, Unit, Value, explain,
 }
-import ./glossary { topic_of }
+import ./helpers/glossary { topic_of }
 
 fn text_field(subject: Str) -> Field { Field { name: subject, subject, kind: :text } }
 

@@ -6,7 +6,7 @@ import plainwords {
 }
 import sim
 import unicode
-import ./applications { Application, draw_application }
+import ./helpers/applications { Application, draw_application }
 
 fn choice(name: Str, labels: List<(Text, Text)>) -> Field {
   Field { name, subject: name, kind: :choice(Map.of_pairs(labels)), prefers_plain_labels: true }

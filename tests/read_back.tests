@@ -2,10 +2,10 @@ import plainwords {
   Case, CheckPhrases, Condition, Field, Logic, PhraseTable, Unit, explain, outline,
 }
 import sim
-import ../logic/samples { draw_case, draw_condition, fields }
-import ./applications { draw_application }
-import ./glossary { Topic, topic_of }
-import ./reader { read_back }
+import ./helpers/samples { draw_case, draw_condition, fields }
+import ./helpers/applications { draw_application }
+import ./helpers/glossary { Topic, topic_of }
+import ./helpers/reader { read_back }
 
 type Depth = Int where 1 <= it <= 4
 type FieldCount = Int where 1 <= it <= 3

@@ -1,7 +1,7 @@
 import time
 import ../logic/condition { Entry }
 import ../logic/value { Value }
-import ./sample_table { n, sample_table }
+import ../tests/helpers/sample_table { n, sample_table }
 
 const new_year = Value.date(time.Date { year: 2027, month: 1, day: 1 })
 

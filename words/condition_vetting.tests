@@ -1,6 +1,6 @@
 import time
 import ../logic/value { Bound }
-import ./sample_table { check_of, n, sample_table }
+import ../tests/helpers/sample_table { check_of, n, sample_table }
 
 fn fault(field: Str, comparison: Comparison) -> ConditionFault? {
   vet(:field(field, comparison), sample_table()) catch e { return e.reason }

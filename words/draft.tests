@@ -1,6 +1,6 @@
 import time
 import ../logic/value { Value }
-import ./sample_table { n, sample_table }
+import ../tests/helpers/sample_table { n, sample_table }
 import ./sentence { sentence_of }
 
 const new_year = Value.date(time.Date { year: 2027, month: 1, day: 1 })

@@ -3,7 +3,7 @@ import ../logic/condition { Condition, Entry }
 import ../logic/value { Value }
 import ./draft { drafted }
 import ./phrases { Field, Phrase }
-import ./sample_table { n, sample_table }
+import ../tests/helpers/sample_table { n, sample_table }
 
 type Thousandths = Decimal(3)
 

@@ -3,8 +3,8 @@ import ../logic/value { Bound }
 import ./draft { drafted }
 import ./outline { indented, outline_of }
 import ./phrases { CheckPhrases, Phrase, PhraseTable, Unit }
-import ./quote_marks { quote_marks }
-import ./sample_table { n }
+import ../tests/helpers/quote_marks { quote_marks }
+import ../tests/helpers/sample_table { n }
 import ./sentence { sentence_of }
 
 const age = Field { name: "age", subject: "age", kind: :number(Unit {}) }

@@ -1,5 +1,5 @@
 import ./phrases { CheckPhrases, PhraseTable, Unit }
-import ./quote_marks { quote_marks }
+import ../tests/helpers/quote_marks { quote_marks }
 
 const status = Field { name: "status", subject: "status", kind: :text, prefers_plain_labels: true }
 

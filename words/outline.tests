@@ -1,6 +1,6 @@
 import ../logic/condition { Condition }
 import ./draft { drafted }
-import ./sample_table { n, sample_table }
+import ../tests/helpers/sample_table { n, sample_table }
 
 fn outline(condition: Condition) -> Text {
   indented(outline_of(drafted(condition, sample_table(), :two_valued)))

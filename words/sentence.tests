@@ -3,7 +3,7 @@ import ../logic/condition { Check, Comparison, Condition }
 import ../logic/value { Value }
 import ./draft { drafted }
 import ./phrases { CheckPhrases, Field, Phrase, PhraseTable, Unit }
-import ./sample_table { check_of, n, sample_table }
+import ../tests/helpers/sample_table { check_of, n, sample_table }
 
 const adult = Condition.field("age", :at_least(n(18)))
 const french = Condition.field("country", :equal(:text("FR")))

@@ -1,8 +1,8 @@
 import time
 import ../logic/condition { Check }
 import ../logic/value { Bound }
-import ./quote_marks { quote_marks }
-import ./sample_table { check_of, n, sample_table }
+import ../tests/helpers/quote_marks { quote_marks }
+import ../tests/helpers/sample_table { check_of, n, sample_table }
 
 type Cents = Decimal(2)
 type Mills = Decimal(3)

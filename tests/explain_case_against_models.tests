@@ -5,9 +5,9 @@ import plainwords {
   explain, explain_case, simplify,
 }
 import sim
-import ./applications { Application, draw_application }
-import ./glossary { Topic, topic_of }
-import ./reader { read_back }
+import ./helpers/applications { Application, draw_application }
+import ./helpers/glossary { Topic, topic_of }
+import ./helpers/reader { read_back }
 
 type Depth = Int where 1 <= it <= 4
 type FieldCount = Int where 1 <= it <= 3

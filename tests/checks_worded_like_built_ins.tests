@@ -4,7 +4,7 @@ import time
 import plainwords {
   CheckPhrases, Comparison, Field, Kind, Phrase, PhraseTable, TableError, Unit, Value, explain,
 }
-import ./glossary { topic_of }
+import ./helpers/glossary { topic_of }
 
 // Each built-in phrase whose placeholders a check could have too.
 fn each_phrase(value: Value) -> (Phrase, Comparison) {

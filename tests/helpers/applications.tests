@@ -7,7 +7,7 @@ import plainwords {
 }
 import sim
 import time
-import ../logic/samples { draw_case, draw_condition, fields }
+import ./samples { draw_case, draw_condition, fields }
 import ./glossary { Topic, topic_of }
 
 pub type Application { pub readonly phrase_table: PhraseTable, pub readonly topics: List<Topic> }

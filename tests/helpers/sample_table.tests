@@ -1,8 +1,8 @@
 // A phrase table with a field of each kind, for the other tests.
 
-import ../logic/condition { Check }
-import ../logic/value { Value }
-import ./phrases { CheckPhrases, Field, PhraseTable, Unit }
+import ../../logic/condition { Check }
+import ../../logic/value { Value }
+import ../../words/phrases { CheckPhrases, Field, PhraseTable, Unit }
 
 pub fn sample_table() -> PhraseTable {
   contains = CheckPhrases {

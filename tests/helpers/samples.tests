@@ -1,8 +1,8 @@
 // Generated conditions over so few fields and values that their comparisons often overlap.
 
 import sim
-import ./condition { Case, Check, Comparison, Condition, Entry }
-import ./value { Bound, Value }
+import ../../logic/condition { Case, Check, Comparison, Condition, Entry }
+import ../../logic/value { Bound, Value }
 
 pub const fields: List<Text> = ["age", "height", "score"]
 
