@@ -1,3 +1,4 @@
+import ../tests/helpers/conditions { adult }
 import ../tests/helpers/samples { draw_case, draw_condition }
 
 fn aged(years: Int) -> Case { Map.of_pairs([("age", Entry { value: Value.whole(years) })]) }
@@ -23,7 +24,6 @@ test "each comparison treats its bound as its name says" {
 }
 
 test "a negated comparison accepts a missing value only in two-valued logic" {
-  adult = Condition.field("age", :at_least(Value.whole(18)))
   expect not adult.accepts(Map(), each(Logic.all))
   expect Condition.negated(adult).accepts(Map(), :two_valued)
   expect not Condition.negated(adult).accepts(Map(), :sql)

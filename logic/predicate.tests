@@ -1,6 +1,5 @@
+import ../tests/helpers/conditions { n }
 import ./condition { Check }
-
-fn n(number: Int) -> Value { Value.whole(number) }
 
 fn included(number: Int) -> Bound { Bound { value: n(number), is_included: true } }
 

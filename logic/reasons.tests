@@ -1,13 +1,11 @@
-import ./condition { Condition, Logic }
+import ../tests/helpers/conditions { adult, at_least }
 import ../tests/helpers/samples { draw_case, draw_condition }
+import ./condition { Condition, Logic }
 import ./simplify { simplified }
 import ./value { Value }
 
-fn at_least(field: Str, number: Int) -> Condition { :field(field, :at_least(Value.whole(number))) }
-
 fn tree_of(condition: Condition) -> Simplified { simplified(condition, :sql, Set()) }
 
-const adult = at_least("age", 18)
 const tall = at_least("height", 180)
 const good = at_least("score", 7)
 

@@ -1,7 +1,7 @@
+import ../tests/helpers/conditions { adult }
 import ../tests/helpers/samples { draw_condition }
 import ./value { Bound, Value }
 
-const adult = Condition.field("age", :at_least(Value.whole(18)))
 const under_65 = Condition.field("age", :less_than(Value.whole(65)))
 const no_score = Condition.field("score", :missing)
 

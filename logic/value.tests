@@ -1,4 +1,5 @@
-type Cents = Decimal(2)
+import ../tests/helpers/conditions { Cents }
+
 type Finest = Decimal(18)
 
 fn digits_of(value: Value, min_places: Size = 0) -> Text {

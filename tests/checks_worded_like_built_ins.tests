@@ -1,9 +1,9 @@
 // Which words an application can give its own checks.
 
-import time
 import plainwords {
   CheckPhrases, Comparison, Field, Kind, Phrase, PhraseTable, TableError, Unit, Value, explain,
 }
+import ./helpers/conditions { march }
 import ./helpers/glossary { topic_of }
 
 // Each built-in phrase whose placeholders a check could have too.
@@ -23,7 +23,7 @@ fn each_phrase(value: Value) -> (Phrase, Comparison) {
 test "a check can have a built-in phrase's words just when its field can't have that comparison" {
   (kind, value) = each<(Kind, Value)>(
     (:number(Unit {}), Value.whole(1)),
-    (:date, :date(time.Date { year: 2027, month: 3, day: 1 })),
+    (:date, march),
     (:text, :text("A")),
     (:choice(Map.of_pairs([("A", Text("first"))])), :text("A")),
   )

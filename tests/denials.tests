@@ -4,9 +4,9 @@ import plainwords {
   Case, Check, CheckPhrases, Condition, Entry, Field, Logic, Phrase, PhraseTable, Unit, Value,
   explain, explain_case, simplify,
 }
+import ./helpers/conditions { adult, french }
 
 const country = Field { name: "country", subject: "country", kind: :text, can_be_missing: false }
-const french = Condition.field("country", :equal(:text("France")))
 const valid = Condition.field("card", :passes(Check { name: "valid" }))
 
 fn card_that(passes: Str) -> Field {
@@ -102,7 +102,6 @@ test "a denial counts only where its phrase is said, so not in `simplify` or in 
     phrases: Map.of_pairs([(Phrase.at_least, Text("cannot be under <value>"))]),
   }
 
-  adult = Condition.field("age", :at_least(Value.whole(18)))
   expect say(adult, age) == "Age is present and cannot be under 18."
   expect simplify(adult, :two_valued) == adult
   expect say(:all_of([adult, :field("age", :at_most(Value.whole(65)))]), age)

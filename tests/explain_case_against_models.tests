@@ -8,9 +8,7 @@ import sim
 import ./helpers/applications { Application, draw_application }
 import ./helpers/glossary { Topic, topic_of }
 import ./helpers/reader { read_back }
-
-type Depth = Int where 1 <= it <= 4
-type FieldCount = Int where 1 <= it <= 3
+import ./helpers/samples { Depth, FieldCount }
 
 fn fields_of(condition: Condition) -> List<Text> {
   match condition {

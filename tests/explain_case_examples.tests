@@ -4,8 +4,7 @@ import plainwords {
   Case, CaseError, Check, CheckPhrases, Condition, ConditionError, Decision, Entry, Fact, Field,
   Logic, PhraseTable, Unit, Value, explain_case,
 }
-
-type Thousandths = Decimal(3)
+import ./helpers/conditions { Thousandths, adult, at_least, retired }
 
 fn phrases() -> PhraseTable {
   countries = Map<Text, Text>.of_pairs([("FR", "France"), ("ES", "Spain")])
@@ -27,12 +26,8 @@ fn phrases() -> PhraseTable {
   ])
 }
 
-fn at_least(field: Str, limit: Int) -> Condition { :field(field, :at_least(Value.whole(limit))) }
-
 const academic = Check { name: "ends with", operand: Value.text(".edu") }
-const adult = at_least("age", 18)
 const minor = Condition.field("age", :less_than(Value.whole(18)))
-const retired = Condition.field("age", :more_than(Value.whole(65)))
 
 const loan = Condition.all_of([
   adult,

@@ -5,10 +5,7 @@ import plainwords {
   Bound, Check, CheckPhrases, Condition, ConditionError, Field, Line, Phrase, PhraseTable, Unit,
   Value, explain, outline,
 }
-
-const adult = Condition.field("age", :at_least(Value.whole(18)))
-const retired = Condition.field("age", :more_than(Value.whole(65)))
-const french = Condition.field("country", :equal(:text("France")))
+import ./helpers/conditions { adult, french, retired }
 
 fn phrases() -> PhraseTable {
   PhraseTable([

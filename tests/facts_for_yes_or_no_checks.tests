@@ -3,6 +3,7 @@
 import plainwords {
   Case, Check, CheckPhrases, Condition, Entry, Field, PhraseTable, Unit, Value, explain_case,
 }
+import ./helpers/conditions { adult }
 
 fn yes_or_no(name: Str) -> CheckPhrases {
   CheckPhrases { name, passes: "is {name}", does_not_pass: "is not {name}" }
@@ -34,7 +35,6 @@ fn account_is(name: Str) -> Condition { :field("account", :passes(Check { name }
 
 const verified = account_is("verified")
 const paid_up = Condition.field("account", :does_not_pass(Check { name: "overdue" }))
-const adult = Condition.field("age", :at_least(Value.whole(18)))
 
 fn minor_with(passed: List<Text>) -> Case {
   Map.of_pairs([

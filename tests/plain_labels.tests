@@ -7,6 +7,7 @@ import plainwords {
 import sim
 import unicode
 import ./helpers/applications { Application, draw_application }
+import ./helpers/conditions { adult }
 
 fn choice(name: Str, labels: List<(Text, Text)>) -> Field {
   Field { name, subject: name, kind: :choice(Map.of_pairs(labels)), prefers_plain_labels: true }
@@ -38,8 +39,6 @@ fn phrases() -> PhraseTable {
     Field { name: "plan", subject: "plan", kind: :choice(plans) },
   ])
 }
-
-const adult = Condition.field("age", :at_least(Value.whole(18)))
 
 fn equals(name: Str, code: Str) -> Condition { :field(name, :equal(:text(code))) }
 

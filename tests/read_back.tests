@@ -2,13 +2,10 @@ import plainwords {
   Case, CheckPhrases, Condition, Field, Logic, PhraseTable, Unit, explain, outline,
 }
 import sim
-import ./helpers/samples { draw_case, draw_condition, fields }
 import ./helpers/applications { draw_application }
 import ./helpers/glossary { Topic, topic_of }
 import ./helpers/reader { read_back }
-
-type Depth = Int where 1 <= it <= 4
-type FieldCount = Int where 1 <= it <= 3
+import ./helpers/samples { Depth, FieldCount, draw_case, draw_condition, fields }
 
 const checks: List<CheckPhrases> = [
   CheckPhrases { name: "lucky", passes: "is lucky", does_not_pass: "is not lucky" },

@@ -1,15 +1,11 @@
 // When a marked group says "is" once, and when each of its parts says its own.
 
-import time
 import plainwords {
-  Bound, Check, CheckPhrases, Comparison, Condition, Field, Phrase, PhraseTable, Unit, Value,
-  explain,
+  Bound, Check, CheckPhrases, Comparison, Condition, Field, Phrase, PhraseTable, Unit, explain,
 }
+import ./helpers/conditions { french, june, march, n }
 
 const country = Field { name: "country", subject: "country", kind: :text, can_be_missing: false }
-const french = Condition.field("country", :equal(:text("France")))
-
-fn n(number: Int) -> Value { Value.whole(number) }
 
 // Each check is named by its phrase.
 fn number_with(name: Str, phrases: List<Text>) -> Field {
@@ -123,8 +119,6 @@ test "a range is one value, and built-in words and units still share their 'is'"
 }
 
 test "a date's last words share their 'is' only while they're the built-in ones" {
-  march = Value.date(time.Date { year: 2027, month: 3, day: 1 })
-  june = Value.date(time.Date { year: 2027, month: 6, day: 1 })
   joined = Field { name: "joined", subject: "joining date", kind: :date }
   parts: List<Comparison> = [:less_than(march), :at_least(june)]
 

@@ -1,17 +1,13 @@
-import time
 import ../logic/condition { Entry }
 import ../logic/value { Value }
-import ../tests/helpers/sample_table { n, sample_table }
-
-const new_year = Value.date(time.Date { year: 2027, month: 1, day: 1 })
+import ../tests/helpers/conditions { n, new_year, present }
+import ../tests/helpers/sample_table { sample_table }
 
 fn refusal(condition: Condition, values: [(Text, Value)]) -> CaseError? {
   case: Case = Map.of(values, ((name, value)) => (name, Entry { value }))
   _ = vet_case(case, condition, sample_table()) catch e { return e }
   none
 }
-
-fn present(field: Str) -> Condition { :field(field, :present) }
 
 test "a value has to have its field's type, and a code needn't be listed" {
   code = Value.text("DE")

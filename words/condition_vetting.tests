@@ -1,6 +1,6 @@
-import time
 import ../logic/value { Bound }
-import ../tests/helpers/sample_table { check_of, n, sample_table }
+import ../tests/helpers/conditions { check_of, n, new_year }
+import ../tests/helpers/sample_table { sample_table }
 
 fn fault(field: Str, comparison: Comparison) -> ConditionFault? {
   vet(:field(field, comparison), sample_table()) catch e { return e.reason }
@@ -48,8 +48,6 @@ fn each_match_with(value: Value, other: Value) -> Comparison {
     Comparison.none_of(values),
   )
 }
-
-const new_year = Value.date(time.Date { year: 2027, month: 1, day: 1 })
 
 test "every end of every bound is vetted, whether it's included or not" {
   (name, right, wrong) = each(

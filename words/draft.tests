@@ -1,9 +1,7 @@
-import time
 import ../logic/value { Value }
-import ../tests/helpers/sample_table { n, sample_table }
+import ../tests/helpers/conditions { n, new_year }
+import ../tests/helpers/sample_table { sample_table }
 import ./sentence { sentence_of }
-
-const new_year = Value.date(time.Date { year: 2027, month: 1, day: 1 })
 
 test "a field of any kind says what happens when it's missing" {
   (name, value, subject, shown) = each(

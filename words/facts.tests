@@ -1,13 +1,9 @@
-import time
 import ../logic/condition { Condition, Entry }
 import ../logic/value { Value }
+import ../tests/helpers/conditions { Thousandths, n, new_year, present }
+import ../tests/helpers/sample_table { sample_table }
 import ./draft { drafted }
 import ./phrases { Field, Phrase }
-import ../tests/helpers/sample_table { n, sample_table }
-
-type Thousandths = Decimal(3)
-
-fn present(field: Str) -> Condition { :field(field, :present) }
 
 fn fact_text(name: Str, value: Value?, phrase_table: PhraseTable = sample_table()) -> Text {
   var case = Map<Text, Entry>()
@@ -19,7 +15,6 @@ fn fact_text(name: Str, value: Value?, phrase_table: PhraseTable = sample_table(
 }
 
 test "a value is written as it is in a rule" {
-  new_year = Value.date(time.Date { year: 2027, month: 1, day: 1 })
   expect fact_text("stay", n(1)) == "stay is 1 night"
   expect fact_text("balance", n(-5)) == "balance is -$5.00"
   expect fact_text("balance", Value.decimal(Thousandths.units(9999))) == "balance is $9.999"

@@ -1,10 +1,10 @@
 import ../logic/condition { Check, Condition }
 import ../logic/value { Bound }
+import ../tests/helpers/conditions { adult, n }
+import ../tests/helpers/quote_marks { quote_marks }
 import ./draft { drafted }
 import ./outline { indented, outline_of }
 import ./phrases { CheckPhrases, Phrase, PhraseTable, Unit }
-import ../tests/helpers/quote_marks { quote_marks }
-import ../tests/helpers/sample_table { n }
 import ./sentence { sentence_of }
 
 const age = Field { name: "age", subject: "age", kind: :number(Unit {}) }
@@ -107,7 +107,6 @@ test "a list needs its marker" {
 
 test "a loose phrase makes a sentence only by itself, and otherwise gets its own line" {
   phrase_table = PhraseTable([age_with(:at_least, "is <value> or more")])
-  adult = Condition.field("age", :at_least(n(18)))
   expect sentence_of(drafted(adult, phrase_table, :sql)) == "Age is 18 or more."
 
   draft = drafted(:all_of([adult, :field("age", :not_equal(n(30)))]), phrase_table, :sql)
@@ -123,7 +122,6 @@ test "loose words inside a subgroup rule out a sentence" {
   terms = Field { name: "terms", subject: "terms and conditions", kind: :text }
   phrase_table = PhraseTable([age, Field { ..age, name: "score", subject: "score" }, terms])
   inner: List<Condition> = [:field("score", :equal(n(1))), :field("terms", :missing)]
-  adult = Condition.field("age", :at_least(n(18)))
   rule = each(Condition.all_of([adult, :any_of(inner)]), Condition.any_of([adult, :all_of(inner)]))
 
   expect sentence_of(drafted(rule, phrase_table, :sql)) is none

@@ -1,6 +1,7 @@
 import ../logic/condition { Condition }
+import ../tests/helpers/conditions { n }
+import ../tests/helpers/sample_table { sample_table }
 import ./draft { drafted }
-import ../tests/helpers/sample_table { n, sample_table }
 
 fn outline(condition: Condition) -> Text {
   indented(outline_of(drafted(condition, sample_table(), :two_valued)))

@@ -1,12 +1,10 @@
-import time
 import ../logic/condition { Check, Comparison, Condition }
-import ../logic/value { Value }
+import ../tests/helpers/conditions { adult, check_of, june, march, n }
+import ../tests/helpers/sample_table { sample_table }
 import ./draft { drafted }
 import ./phrases { CheckPhrases, Field, Phrase, PhraseTable, Unit }
-import ../tests/helpers/sample_table { check_of, n, sample_table }
 
-const adult = Condition.field("age", :at_least(n(18)))
-const french = Condition.field("country", :equal(:text("FR")))
+const in_france = Condition.field("country", :equal(:text("FR")))
 const nearby = Condition.field("country", :one_of([:text("FR"), :text("ES")]))
 const good = Condition.field("score", :more_than(n(7)))
 const in_debt = Condition.field("balance", :less_than(n(0)))
@@ -16,7 +14,7 @@ fn sentence(condition: Condition) -> Text? {
 }
 
 test "one joiner needs no marker" {
-  expect sentence(:all_of([adult, french, good, :field("age", :at_most(n(65)))]))
+  expect sentence(:all_of([adult, in_france, good, :field("age", :at_most(n(65)))]))
     == `Age is between 18 and 65 inclusive, country is "France", and score is more than 7.`
   expect sentence(:negated(adult)) == "Age is missing or is less than 18."
   expect sentence(:any_of([:negated(adult), good]))
@@ -24,22 +22,20 @@ test "one joiner needs no marker" {
 }
 
 test "a subgroup is marked, and goes last" {
-  expect sentence(:all_of([:any_of([french, good]), adult]))
+  expect sentence(:all_of([:any_of([in_france, good]), adult]))
     == `Age is at least 18, and either country is "France" or score is more than 7.`
-  expect sentence(:any_of([:all_of([french, good]), adult]))
+  expect sentence(:any_of([:all_of([in_france, good]), adult]))
     == `Age is at least 18, or both country is "France" and score is more than 7.`
 }
 
 test "a group about one subject is marked, and ends at the next subject" {
-  expect sentence(:all_of([:negated(adult), :negated(french), good]))
+  expect sentence(:all_of([:negated(adult), :negated(in_france), good]))
     == `Age is either missing or less than 18, and country is either missing or not "France", and score is more than 7.`
   expect sentence(:all_of([:negated(:field("email", :passes(check_of("contains", "@")))), good]))
     == `Email either is missing or does not contain "@", and score is more than 7.`
 }
 
 test "the words after one value can't be taken to cover another" {
-  march = Value.date(time.Date { year: 2027, month: 3, day: 1 })
-  june = Value.date(time.Date { year: 2027, month: 6, day: 1 })
   from_june = Condition.field("joined", :at_least(june))
   expect sentence(:all_of([:any_of([:field("joined", :equal(march)), from_june]), good]))
     == "Joining date either is 2027-03-01 or is 2027-06-01 at the earliest, and score is more than 7."
@@ -55,10 +51,10 @@ test "a list of values is set apart from what follows it" {
 }
 
 test "there's no sentence where a group's end wouldn't show" {
-  expect sentence(:all_of([:any_of([adult, french]), :any_of([good, in_debt])])) is none
-  expect sentence(:all_of([adult, :any_of([french, :all_of([good, in_debt])])])) is none
-  expect sentence(:any_of([adult, :all_of([french, good, in_debt])])) is none
-  expect sentence(:all_of([good, :any_of([:negated(adult), french])])) is none
+  expect sentence(:all_of([:any_of([adult, in_france]), :any_of([good, in_debt])])) is none
+  expect sentence(:all_of([adult, :any_of([in_france, :all_of([good, in_debt])])])) is none
+  expect sentence(:any_of([adult, :all_of([in_france, good, in_debt])])) is none
+  expect sentence(:all_of([good, :any_of([:negated(adult), in_france])])) is none
   expect sentence(:all_of([adult, :any_of([nearby, good])])) is none
 }
 

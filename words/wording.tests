@@ -1,11 +1,9 @@
 import time
 import ../logic/condition { Check }
 import ../logic/value { Bound }
+import ../tests/helpers/conditions { Cents, Thousandths, check_of, n }
 import ../tests/helpers/quote_marks { quote_marks }
-import ../tests/helpers/sample_table { check_of, n, sample_table }
-
-type Cents = Decimal(2)
-type Mills = Decimal(3)
+import ../tests/helpers/sample_table { sample_table }
 
 fn say(name: Str, comparison: Comparison) -> Text {
   phrase_table = sample_table()
@@ -38,7 +36,7 @@ test "dates have their own words for bounds" {
 
 test "a number has its unit, and keeps all of its digits" {
   expect say("balance", :equal(Value.decimal(Cents.units(-950)))) == "is -$9.50"
-  expect say("balance", :equal(Value.decimal(Mills.units(9999)))) == "is $9.999"
+  expect say("balance", :equal(Value.decimal(Thousandths.units(9999)))) == "is $9.999"
   expect say("stay", :one_of([n(1), n(2), n(1000)]))
     == "is one of 1 night, 2 nights, or 1000 nights"
 }

@@ -7,8 +7,9 @@ import plainwords {
 }
 import sim
 import time
-import ./samples { draw_case, draw_condition, fields }
+import ./conditions { Thousandths }
 import ./glossary { Topic, topic_of }
+import ./samples { draw_case, draw_condition, fields }
 
 pub type Application { pub readonly phrase_table: PhraseTable, pub readonly topics: List<Topic> }
 
@@ -65,8 +66,6 @@ const other_labels: List<Text> = [
   "age is missing",
   "2027-03-01",
 ]
-
-type Thousandths = Decimal(3)
 
 const kinds: List<Kind> = [
   :number(Unit {}),

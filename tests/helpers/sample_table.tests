@@ -1,7 +1,5 @@
 // A phrase table with a field of each kind, for the other tests.
 
-import ../../logic/condition { Check }
-import ../../logic/value { Value }
 import ../../words/phrases { CheckPhrases, Field, PhraseTable, Unit }
 
 pub fn sample_table() -> PhraseTable {
@@ -46,7 +44,3 @@ pub fn sample_table() -> PhraseTable {
     panic("{e}")
   }
 }
-
-pub fn n(number: Int) -> Value { Value.whole(number) }
-
-pub fn check_of(name: Str, operand: Str) -> Check { Check { name, operand: Value.text(operand) } }

@@ -6,6 +6,10 @@ import ../../logic/value { Bound, Value }
 
 pub const fields: List<Text> = ["age", "height", "score"]
 
+// The sizes that a test may generate for `draw_condition`.
+pub type Depth = Int where 1 <= it <= 4
+pub type FieldCount = Int where 1 <= it <= 3
+
 // Conditions name even numbers, so a case's odd numbers stand for the values between them.
 const highest_operand = 6
 
