@@ -1,9 +1,8 @@
 // Which words an application can give its own checks.
 
-import plainwords {
-  CheckPhrases, Comparison, Field, Kind, Phrase, PhraseTable, TableError, Unit, Value, explain,
-}
+import plainwords { Comparison, Field, Kind, Phrase, PhraseTable, TableError, Unit, Value, explain }
 import ./helpers/conditions { march }
+import ./helpers/fields { with_check }
 import ./helpers/glossary { topic_of }
 
 // Each built-in phrase whose placeholders a check could have too.
@@ -38,12 +37,12 @@ test "a check can have a built-in phrase's words just when its field can't have 
 
   (passes, does_not_pass) =
     each((wording.template, "is unlike{slot}"), ("is unlike{slot}", wording.template))
-  with_check = Field { ..field, checks: [CheckPhrases { name: "own", passes, does_not_pass }] }
+  checked = with_check(field, passes, does_not_pass)
 
   _ = explain(:field("grade", comparison), PhraseTable([field], replaced), :sql) catch _ {
-    expect PhraseTable([with_check], replaced) succeeds
+    expect PhraseTable([checked], replaced) succeeds
     return
   }
 
-  expect PhraseTable([with_check], replaced) fails TableError { reason: :repeated, .. }
+  expect PhraseTable([checked], replaced) fails TableError { reason: :repeated, .. }
 }

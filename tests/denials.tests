@@ -1,17 +1,16 @@
 // What's said of a missing value when the application's own phrase has a "not".
 
 import plainwords {
-  Case, Check, CheckPhrases, Condition, Entry, Field, Logic, Phrase, PhraseTable, Unit, Value,
-  explain, explain_case, simplify,
+  Case, Check, Condition, Entry, Field, Logic, Phrase, PhraseTable, Unit, Value, explain,
+  explain_case, simplify,
 }
 import ./helpers/conditions { adult, french }
+import ./helpers/fields { age, country, text_field, with_check, with_phrase }
 
-const country = Field { name: "country", subject: "country", kind: :text, can_be_missing: false }
 const valid = Condition.field("card", :passes(Check { name: "valid" }))
 
 fn card_that(passes: Str) -> Field {
-  check = CheckPhrases { name: "valid", passes, does_not_pass: "is expired" }
-  Field { name: "card", subject: "card", kind: :text, checks: [check] }
+  with_check(text_field("card"), passes, "is expired", name: "valid")
 }
 
 fn say(rule: Condition, field: Field, logic: Logic = :two_valued) -> Text {
@@ -95,16 +94,10 @@ test "'is present' is added just where the built-in 'is not' would get it" {
 }
 
 test "a denial counts only where its phrase is said, so not in `simplify` or in a range" {
-  age = Field {
-    name: "age",
-    subject: "age",
-    kind: :number(Unit {}),
-    phrases: Map.of_pairs([(Phrase.at_least, Text("cannot be under <value>"))]),
-  }
-
-  expect say(adult, age) == "Age is present and cannot be under 18."
+  field = with_phrase(age, :at_least, "cannot be under <value>")
+  expect say(adult, field) == "Age is present and cannot be under 18."
   expect simplify(adult, :two_valued) == adult
-  expect say(:all_of([adult, :field("age", :at_most(Value.whole(65)))]), age)
+  expect say(:all_of([adult, :field("age", :at_most(Value.whole(65)))]), field)
     == "Age is between 18 and 65 inclusive."
 }
 

@@ -5,6 +5,7 @@ import plainwords {
   Logic, PhraseTable, Unit, Value, explain_case,
 }
 import ./helpers/conditions { Thousandths, adult, at_least, retired }
+import ./helpers/fields { age }
 
 fn phrases() -> PhraseTable {
   countries = Map<Text, Text>.of_pairs([("FR", "France"), ("ES", "Spain")])
@@ -15,7 +16,7 @@ fn phrases() -> PhraseTable {
   }
 
   PhraseTable([
-    Field { name: "age", subject: "age", kind: :number(Unit {}) },
+    age,
     Field {
       name: "pay",
       subject: "monthly pay",

@@ -6,13 +6,9 @@ import plainwords {
   Value, explain, outline,
 }
 import ./helpers/conditions { adult, french, retired }
+import ./helpers/fields { age, country }
 
-fn phrases() -> PhraseTable {
-  PhraseTable([
-    Field { name: "age", subject: "age", kind: :number(Unit {}) },
-    Field { name: "country", subject: "country", kind: :text, can_be_missing: false },
-  ])
-}
+fn phrases() -> PhraseTable { PhraseTable([age, country]) }
 
 test "a condition is a sentence if it can be" {
   rule = Condition.all_of([adult, french, :negated(retired)])
@@ -86,8 +82,6 @@ test "bounds on a date merge in calendar order" {
     == :sentence("Due date is between 2027-01-01 (included) and 9999-01-01 (excluded).")
 }
 
-const country = Field { name: "country", subject: "country", kind: :text, can_be_missing: false }
-
 test "a value isn't run together with a range or a check that begins with one" {
   code = Field {
     name: "code",
@@ -118,7 +112,6 @@ test "a list that nothing marks doesn't share a line with an 'and'" {
     phrases: Map.of_pairs([(Phrase.one_of, Text("is a citizen of <values>"))]),
   }
 
-  age = Field { name: "age", subject: "age", kind: :number(Unit {}) }
   rule = Condition.all_of([adult, :field("country", :one_of([:text("France"), :text("Spain")]))])
   expect "{explain(rule, PhraseTable([age, citizen]), :sql)}" == """
     All of these are true:

@@ -1,28 +1,17 @@
 // The facts for a check that has no operand, such as a yes-or-no field.
 
-import plainwords {
-  Case, Check, CheckPhrases, Condition, Entry, Field, PhraseTable, Unit, Value, explain_case,
-}
+import plainwords { Case, Check, Condition, Entry, Field, PhraseTable, Value, explain_case }
 import ./helpers/conditions { adult }
+import ./helpers/fields { age, contains, yes_or_no }
 
-fn yes_or_no(name: Str) -> CheckPhrases {
-  CheckPhrases { name, passes: "is {name}", does_not_pass: "is not {name}" }
-}
-
-const contains = CheckPhrases {
-  name: "contains",
-  passes: "contains <value>",
-  does_not_pass: "does not contain <value>",
-}
-
-const fields: List<Field> = [
+const applicant_fields: List<Field> = [
   Field {
     name: "account",
     subject: "account",
     kind: :text,
     checks: [yes_or_no("verified"), yes_or_no("overdue"), yes_or_no("shared")],
   },
-  Field { name: "age", subject: "age", kind: :number(Unit {}) },
+  age,
   Field {
     name: "email",
     subject: "email",
@@ -45,7 +34,7 @@ fn minor_with(passed: List<Text>) -> Case {
 
 test "a yes-or-no field's facts say how its checks came out, and leave out its value" {
   rule = Condition.all_of([verified, paid_up, adult])
-  expect "{explain_case(rule, PhraseTable(fields), :two_valued, minor_with(["verified", "overdue"]))}"
+  expect "{explain_case(rule, PhraseTable(applicant_fields), :two_valued, minor_with(["verified", "overdue"]))}"
     == """
       Rejected, because it does not meet this:
       Account is verified and is not overdue, and age is at least 18.
@@ -64,7 +53,7 @@ test "a check's fact follows the value, if the reasons say more of the field" {
   ])
   case: Case =
     Map.of_pairs([("email", Entry { value: :text("ann@example.org"), passed: [has_at] })])
-  expect "{explain_case(rule, PhraseTable(fields), :two_valued, case)}" == """
+  expect "{explain_case(rule, PhraseTable(applicant_fields), :two_valued, case)}" == """
     Rejected, because it does not meet this:
     Email contains "@" and is confirmed.
     In this case:
@@ -74,7 +63,7 @@ test "a check's fact follows the value, if the reasons say more of the field" {
 }
 
 fn facts(rule: Condition, case: Case) -> List<Text> {
-  explain_case(rule, PhraseTable(fields), :two_valued, case).facts.map(fact => fact.text)
+  explain_case(rule, PhraseTable(applicant_fields), :two_valued, case).facts.map(fact => fact.text)
 }
 
 test "a missing field keeps its one fact, and so does one whose checks aren't in the reasons" {
@@ -94,14 +83,15 @@ test "a check has one fact, however often the reasons mention it" {
 
 test "the facts follow a sentence that moves a group to its end" {
   rule = Condition.all_of([:any_of([verified, account_is("shared")]), paid_up])
-  expect "{explain_case(rule, PhraseTable(fields), :two_valued, minor_with(["shared"]))}" == """
-    Accepted, because it meets this:
-    Account is not overdue, and is either verified or shared.
-    In this case:
-    - account is not overdue
-    - account is not verified
-    - account is shared
-    """
+  expect "{explain_case(rule, PhraseTable(applicant_fields), :two_valued, minor_with(["shared"]))}"
+    == """
+      Accepted, because it meets this:
+      Account is not overdue, and is either verified or shared.
+      In this case:
+      - account is not overdue
+      - account is not verified
+      - account is shared
+      """
 }
 
 test "a group's facts come first in an outline, and last once it fits in a sentence" {

@@ -1,20 +1,22 @@
 // A phrase mustn't read as a condition on another field.
 
-import sim
 import plainwords {
-  Check, CheckPhrases, Condition, Field, Phrase, PhraseTable, TableError, Unit, Value, explain,
+  Check, CheckPhrases, Condition, Field, Phrase, PhraseTable, TableError, Value, explain,
 }
+import sim
+import ./helpers/fields { age, choice_of, number_field, refusal_of, text_field, with_check }
 import ./helpers/glossary { topic_of }
 
-fn text_field(subject: Str) -> Field { Field { name: subject, subject, kind: :text } }
-
-fn with_check(subject: Str, passes: Str) -> Field {
-  does_not_pass = if passes.contains("<value>") { "fails <value>" } else { "fails" }
-  Field { ..text_field(subject), checks: [CheckPhrases { name: "own", passes, does_not_pass }] }
+fn field_that(subject: Str, passes: Str) -> Field {
+  with_check(
+    text_field(subject),
+    passes,
+    if passes.contains("<value>") { "fails <value>" } else { "fails" },
+  )
 }
 
 test "a check that begins like a condition on another field is refused" {
-  fields: List<Field> = [text_field("country"), with_check("employer", "country is <value>")]
+  fields: List<Field> = [text_field("country"), field_that("employer", "country is <value>")]
   expect PhraseTable(each(fields, fields.reversed())) fails TableError {
     field: "employer",
     words: "country is <value>",
@@ -23,7 +25,7 @@ test "a check that begins like a condition on another field is refused" {
 }
 
 test "a check that turns its subject into another field's is refused" {
-  fields: List<Field> = [text_field("email domain"), with_check("email", "domain is <value>")]
+  fields: List<Field> = [text_field("email domain"), field_that("email", "domain is <value>")]
   expect PhraseTable(each(fields, fields.reversed())) fails TableError {
     field: "email",
     words: "domain is <value>",
@@ -32,9 +34,9 @@ test "a check that turns its subject into another field's is refused" {
 }
 
 test "a phrase or a subject that only begins with another subject is accepted" {
-  matches = Field { name: "matches", subject: "matches", kind: :number(Unit {}) }
+  matches = number_field("matches")
   phrase_table =
-    PhraseTable([text_field("email domain"), matches, with_check("email", "matches <value>")])
+    PhraseTable([text_field("email domain"), matches, field_that("email", "matches <value>")])
   rule = Condition.all_of([
     :field("email", :passes(Check { name: "own", operand: Value.text("x") })),
     :field("email domain", :equal(:text("y"))),
@@ -57,7 +59,7 @@ fn draw_phrase(end: Str) -> Text {
 fn draw_fields() -> List<Field> {
   subjects = Set.of(List.filled_by(3, _ => draw_nouns(1 + Sim.below(2)).join(" ")))
   subjects.map(subject => Field {
-    ..with_check(subject, draw_phrase("set")),
+    ..field_that(subject, draw_phrase("set")),
     can_be_missing: false,
     phrases: if Sim.below(2) == 0 {
       Map()
@@ -124,11 +126,6 @@ test "a table is refused just when a phrase begins like a condition on another f
   }
 }
 
-fn refusal_of(fields: List<Field>, phrases: Map<Phrase, Text> = Map()) -> Text? {
-  _ = PhraseTable(fields, phrases) catch e { return "{e}" }
-  none
-}
-
 test "case, spacing and what doesn't show can't hide the other field" {
   words = each(
     "Country IS <value>",
@@ -139,7 +136,7 @@ test "case, spacing and what doesn't show can't hide the other field" {
     "country is",
   )
 
-  expect refusal_of([text_field("country"), with_check("employer", words)])
+  expect refusal_of([text_field("country"), field_that("employer", words)])
     == "in the phrases for employer, \"{words}\" reads as a condition on another field"
 }
 
@@ -162,20 +159,20 @@ test "a check's opposite counts, and so does a phrase that the table replaces" {
 test "the first word of the other field's phrase may be a sign, or have an apostrophe" {
   (own, similar) =
     each(("= <value>", "<value>"), ("can't ship", "can ship"), ("<value> up", "value up"))
-  country = with_check("country", own)
-  expect refusal_of([country, with_check("employer", "country {own}")]) is not none
-  expect refusal_of([country, with_check("employer", "country {similar}")]) is none
+  country = field_that("country", own)
+  expect refusal_of([country, field_that("employer", "country {own}")]) is not none
+  expect refusal_of([country, field_that("employer", "country {similar}")]) is none
 }
 
 test "a table is accepted if no phrase that it can use begins like that" {
   expect refusal_of([text_field("tax"), text_field(each("tax %", "tax (%)", "#tax", "tax issue"))])
     is none
   expect refusal_of([text_field("area m2"), text_field("area m²")]) is none
-  expect refusal_of([with_check("country", "country is <value>")]) is none
-  expect refusal_of([text_field("country"), with_check("employer", "says country is <value>")])
+  expect refusal_of([field_that("country", "country is <value>")]) is none
+  expect refusal_of([text_field("country"), field_that("employer", "says country is <value>")])
     is none
 
-  count = Field { name: "count", subject: "count", kind: :number(Unit {}) }
+  count = number_field("count")
   bound = Map.of_pairs([(Phrase.at_least, Text("count is at least <value>"))])
   expect refusal_of([count, text_field("name")], bound) is none
 }
@@ -183,7 +180,7 @@ test "a table is accepted if no phrase that it can use begins like that" {
 test "any other fault in the table is reported first" {
   fields: List<Field> = [
     text_field("country"),
-    with_check("employer", "country is <value>"),
+    field_that("employer", "country is <value>"),
     text_field(" "),
   ]
   expect PhraseTable(fields) fails TableError { reason: :blank, .. }
@@ -191,8 +188,8 @@ test "any other fault in the table is reported first" {
 
 test "if a subject begins like a condition on another field, the refusal names what to reword" {
   fields: List<Field> = [
-    with_check("email domain", "is free"),
-    with_check("email", "domain ends with <value>"),
+    field_that("email domain", "is free"),
+    field_that("email", "domain ends with <value>"),
   ]
   expect PhraseTable(each(fields, fields.reversed())) fails TableError {
     field: "email",
@@ -209,8 +206,8 @@ test "if a subject begins like a condition on another field, the refusal names w
 
 fn note_with(first_label: Str, second_label: Str, passes: Str) -> Field {
   Field {
-    ..with_check("note", passes),
-    kind: :choice(Map.of_pairs([("A", Text(first_label)), ("B", Text(second_label))])),
+    ..field_that("note", passes),
+    kind: choice_of(first_label, second_label),
     prefers_plain_labels: true,
   }
 }
@@ -218,7 +215,7 @@ fn note_with(first_label: Str, second_label: Str, passes: Str) -> Field {
 const either_note = Condition.field("note", :one_of([:text("A"), :text("B")]))
 
 test "punctuation after a subject gets a phrase accepted, but doesn't make a label plain" {
-  tax = Field { name: "tax", subject: "tax", kind: :number(Unit {}) }
+  tax = number_field("tax")
   phrase_table = PhraseTable([tax, note_with("tax: is due", "tax free", "tax: is <value>")])
   expect explain(either_note, phrase_table, :two_valued)
     == :sentence(`Note is one of "tax: is due" or tax free.`)
@@ -231,7 +228,7 @@ test "punctuation after a subject gets a phrase accepted, but doesn't make a lab
 
 test "a text's phrase for a bound doesn't get a phrase refused, but does get a label quoted" {
   shared = Map.of_pairs([(Phrase.at_least, Text("reaches <value>"))])
-  (name, age) = (text_field("name"), Field { name: "age", subject: "age", kind: :number(Unit {}) })
+  name = text_field("name")
   of_name = note_with("name reaches far", "name fits", "name reaches <value>")
   expect explain(either_note, PhraseTable([name, age, of_name], shared), :two_valued)
     == :sentence(`Note is one of "name reaches far" or name fits.`)

@@ -1,13 +1,13 @@
 // Uses choices that prefer plain labels, as an application would.
 
 import plainwords {
-  Case, Check, CheckPhrases, Condition, Entry, Field, Logic, PhraseTable, Unit, Value, explain,
-  explain_case, outline,
+  Case, Check, Condition, Entry, Field, Logic, PhraseTable, Value, explain, explain_case, outline,
 }
 import sim
 import unicode
 import ./helpers/applications { Application, draw_application }
 import ./helpers/conditions { adult }
+import ./helpers/fields { age, borders, refusal_of }
 
 fn choice(name: Str, labels: List<(Text, Text)>) -> Field {
   Field { name, subject: name, kind: :choice(Map.of_pairs(labels)), prefers_plain_labels: true }
@@ -18,24 +18,18 @@ const employment = Field {
   can_be_missing: false,
 }
 
-const country = Field {
+const plain_country = Field {
   ..choice("country", [("ES", "Spain"), ("FR", "France"), ("NZ", "New Zealand")]),
-  checks: [
-    CheckPhrases {
-      name: "borders",
-      passes: "borders <value>",
-      does_not_pass: "does not border <value>",
-    },
-  ],
+  checks: [borders],
 }
 
 fn phrases() -> PhraseTable {
   plans = Map<Text, Text>.of_pairs([("B", "Basic"), ("G", "Gold")])
   PhraseTable([
-    Field { name: "age", subject: "age", kind: :number(Unit {}) },
+    age,
     Field { name: "city", subject: "city", kind: :text },
     employment,
-    country,
+    plain_country,
     Field { name: "plan", subject: "plan", kind: :choice(plans) },
   ])
 }
@@ -46,7 +40,7 @@ fn one_of(name: Str, codes: List<Text>) -> Condition {
   :field(name, :one_of(codes.map(code => Value.text(code))))
 }
 
-fn borders(operand: Value) -> Condition {
+fn bordering(operand: Value) -> Condition {
   :field("country", :passes(Check { name: "borders", operand }))
 }
 
@@ -82,7 +76,7 @@ test "a text is still quoted, and so is the label of a field that doesn't ask" {
 test "labels are plain in an outline, and as the operand of a check" {
   rule = Condition.any_of([
     :all_of([one_of("employment", ["R", "E"]), adult]),
-    :all_of([equals("employment", "S"), borders(:text("ES"))]),
+    :all_of([equals("employment", "S"), bordering(:text("ES"))]),
   ])
 
   expect outline(rule, phrases(), :two_valued) == explain(rule, phrases(), :two_valued)
@@ -184,8 +178,12 @@ test "no label puts the word 'missing' outside quote marks, in a rule, a reason 
   label = "{start}{draw_capitals("missing")}{end}"
   if label.chars.any(char => char.is_unsafe_to_print()) { return }
 
-  field = Field { ..country, kind: :choice(Map.of_pairs([("X", label), ("Y", Text("Spain"))])) }
-  rule = each(equals("country", "X"), one_of("country", ["X", "Y"]), borders(:text("X")))
+  field = Field {
+    ..plain_country,
+    kind: :choice(Map.of_pairs([("X", label), ("Y", Text("Spain"))])),
+  }
+
+  rule = each(equals("country", "X"), one_of("country", ["X", "Y"]), bordering(:text("X")))
   decision = explain_case(rule, PhraseTable([field]), :two_valued, case_of([("country", "X")]))
   for text in [say(rule, PhraseTable([field])), "{decision}"] {
     expect not outside_quotes(text).lower_ascii().contains("missing")
@@ -199,19 +197,19 @@ test "a label can't pass for a condition on another field" {
 }
 
 fn country_called(label: Str) -> PhraseTable {
-  PhraseTable([Field { ..country, kind: :choice(Map.of_pairs([("X", Text(label))])) }])
+  PhraseTable([Field { ..plain_country, kind: :choice(Map.of_pairs([("X", Text(label))])) }])
 }
 
 test "a label that reads as a number or a date is quoted only as an operand, which could be one" {
   label = each("2", "-2", "2.5", "2027-03-01")
   expect say(equals("country", "X"), country_called(label)) == "Country is {label}."
-  expect say(borders(:text("X")), country_called(label)) == "Country borders \"{label}\"."
-  expect say(borders(Value.whole(2)), country_called(label)) == "Country borders 2."
+  expect say(bordering(:text("X")), country_called(label)) == "Country borders \"{label}\"."
+  expect say(bordering(Value.whole(2)), country_called(label)) == "Country borders 2."
 }
 
 test "any other label with digits is plain as an operand" {
   label = each("18-25", "2nd", "1.2.3", "zone 2", "-")
-  expect say(borders(:text("X")), country_called(label)) == "Country borders {label}."
+  expect say(bordering(:text("X")), country_called(label)) == "Country borders {label}."
 }
 
 fn with_preference(app: Application, prefers_plain_labels: Bool) -> PhraseTable {
@@ -238,16 +236,11 @@ test "the preference changes nothing but the quoting, so never a verdict" (logic
   }
 }
 
-fn refusal_of(field: Field) -> Text? {
-  _ = PhraseTable([field]) catch e { return "{e}" }
-  none
-}
-
 test "the preference never decides whether a table is accepted" (
   subject: Text,
   first: Text,
   second: Text,
 ) {
   field = Field { ..choice("tag", [("A", first), ("B", second)]), subject: each(subject, "tag") }
-  expect refusal_of(field) == refusal_of(Field { ..field, prefers_plain_labels: false })
+  expect refusal_of([field]) == refusal_of([Field { ..field, prefers_plain_labels: false }])
 }

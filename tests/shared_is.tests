@@ -4,14 +4,13 @@ import plainwords {
   Bound, Check, CheckPhrases, Comparison, Condition, Field, Phrase, PhraseTable, Unit, explain,
 }
 import ./helpers/conditions { french, june, march, n }
-
-const country = Field { name: "country", subject: "country", kind: :text, can_be_missing: false }
+import ./helpers/fields { country, number_field, with_phrase }
 
 // Each check is named by its phrase.
 fn number_with(name: Str, phrases: List<Text>) -> Field {
   checks =
     phrases.map(words => CheckPhrases { name: words, passes: words, does_not_pass: "un{words}" })
-  Field { name, subject: name, kind: :number(Unit {}), checks }
+  Field { ..number_field(name), checks }
 }
 
 fn passes(words: Str, operand: Int) -> Comparison {
@@ -73,19 +72,19 @@ test "two checks share their 'is' unless the words after one's value could cover
   expect text.starts_with(if could_cover { "Code either is " } else { "Code is either " })
 }
 
-fn code_with(phrase: Phrase, template: Str) -> Field {
-  Field { ..number_with("code", []), phrases: Map.of_pairs([(phrase, Text(template))]) }
-}
+const code = number_field("code")
 
 test "a replaced phrase's last words count as a check's do" {
-  expect say_either(code_with(:more_than, "is over <value> net"), [:equal(n(1)), :more_than(n(5))])
-    == `Code either is 1 or is over 5 net, and country is "France".`
+  expect say_either(with_phrase(code, :more_than, "is over <value> net"), [
+    :equal(n(1)),
+    :more_than(n(5)),
+  ]) == `Code either is 1 or is over 5 net, and country is "France".`
 }
 
 test "'both' says each 'is' too, even before a list" {
-  code = code_with(:none_of, "is none of <values> net")
+  field = with_phrase(code, :none_of, "is none of <values> net")
   rule = Condition.all_of([:field("code", :at_least(n(1))), :field("code", :none_of([n(2), n(3)]))])
-  expect explain(:any_of([rule, french]), PhraseTable([code, country]), :sql)
+  expect explain(:any_of([rule, french]), PhraseTable([field, country]), :sql)
     == :sentence(`Code both is at least 1 and is none of 2 or 3 net, or country is "France".`)
 }
 
@@ -96,21 +95,21 @@ const teens = Comparison.between(
 
 test "a range is one value, and built-in words and units still share their 'is'" {
   (field, words) = each(
-    (number_with("code", []), "is either 1 or between 13 and 19 inclusive"),
+    (code, "is either 1 or between 13 and 19 inclusive"),
     (
-      code_with(:between_including_both, Phrase.between_including_both.usual),
+      with_phrase(code, :between_including_both, Phrase.between_including_both.usual),
       "is either 1 or between 13 and 19 inclusive",
     ),
     (
-      Field { ..number_with("code", []), kind: :number(Unit { after: " kg" }) },
+      Field { ..code, kind: :number(Unit { after: " kg" }) },
       "is either 1 kg or between 13 kg and 19 kg inclusive",
     ),
     (
-      code_with(:between_including_both, "is from <low> through <high>"),
+      with_phrase(code, :between_including_both, "is from <low> through <high>"),
       "is either 1 or from 13 through 19",
     ),
     (
-      code_with(:between_including_both, "is from <low> through <high> net"),
+      with_phrase(code, :between_including_both, "is from <low> through <high> net"),
       "either is 1 or is from 13 through 19 net",
     ),
   )
@@ -122,18 +121,17 @@ test "a date's last words share their 'is' only while they're the built-in ones"
   joined = Field { name: "joined", subject: "joining date", kind: :date }
   parts: List<Comparison> = [:less_than(march), :at_least(june)]
 
-  same = Map.of_pairs([(Phrase.at_least, Text("is <value> at the earliest"))])
-  expect say_either(each(joined, Field { ..joined, phrases: same }), parts)
+  same = with_phrase(joined, :at_least, "is <value> at the earliest")
+  expect say_either(each(joined, same), parts)
     == `Joining date is either before 2027-03-01 or 2027-06-01 at the earliest, and country is "France".`
 
-  own = Map.of_pairs([(Phrase.at_least, Text("is <value> at the soonest"))])
-  expect say_either(Field { ..joined, phrases: own }, parts)
+  expect say_either(with_phrase(joined, :at_least, "is <value> at the soonest"), parts)
     == `Joining date either is before 2027-03-01 or is 2027-06-01 at the soonest, and country is "France".`
 }
 
 test "a range that begins with either of its ends isn't put beside another value" {
   (template, words) =
     each(("is <low> to <high>", "13 to 19"), ("is <high> down to <low>", "19 down to 13"))
-  expect say_either(code_with(:between_including_both, template), [:equal(n(1)), teens])
+  expect say_either(with_phrase(code, :between_including_both, template), [:equal(n(1)), teens])
     == "Code either is 1 or is {words}, and country is \"France\"."
 }

@@ -1,28 +1,23 @@
 import ../logic/condition { Check, Condition }
 import ../logic/value { Bound }
 import ../tests/helpers/conditions { adult, n }
+import ../tests/helpers/fields { age, with_phrase }
 import ../tests/helpers/quote_marks { quote_marks }
 import ./draft { drafted }
 import ./outline { indented, outline_of }
 import ./phrases { CheckPhrases, Phrase, PhraseTable, Unit }
 import ./sentence { sentence_of }
 
-const age = Field { name: "age", subject: "age", kind: :number(Unit {}) }
-
 const range = Comparison.between(
   Bound { value: n(1), is_included: true },
   Bound { value: n(5), is_included: true },
 )
 
-fn age_with(phrase: Phrase, template: Str) -> Field {
-  Field { ..age, phrases: Map.of_pairs([(phrase, Text(template))]) }
-}
-
 test "a joiner in a subject, a unit or a phrase makes it loose" {
   expect form_of(Field { ..age, subject: "Terms And conditions" }, :present) == :loose
   expect form_of(Field { ..age, subject: "city, state" }, :present) == :loose
   expect form_of(Field { ..age, kind: :number(Unit { after: " or so" }) }, range) == :loose
-  expect form_of(age_with(:at_least, "is <value> and/or more"), :at_least(n(1))) == :loose
+  expect form_of(with_phrase(age, :at_least, "is <value> and/or more"), :at_least(n(1))) == :loose
   expect form_of(Field { ..age, subject: "brand color order" }, :present) == :plain
 }
 
@@ -33,11 +28,11 @@ fn each_field_with(words: Str) -> Field {
     Field { ..age, kind: :number(Unit { before: "{words} " }) },
     Field { ..age, kind: :number(Unit { after: " {words}" }) },
     Field { ..age, kind: :number(Unit { after_one: Text(" {words}") }) },
-    age_with(:between_including_both, "is {words} between <low> and <high>"),
-    age_with(:between_including_both, "is between <low> {words} 2 and <high>"),
-    age_with(:between_including_both, "is between <low> and <high> {words} 2"),
-    age_with(:between_including_both, "is between <low> to <high> {words} 2"),
-    age_with(:between_including_both, "is from <low> {words} up to <high>"),
+    with_phrase(age, :between_including_both, "is {words} between <low> and <high>"),
+    with_phrase(age, :between_including_both, "is between <low> {words} 2 and <high>"),
+    with_phrase(age, :between_including_both, "is between <low> and <high> {words} 2"),
+    with_phrase(age, :between_including_both, "is between <low> to <high> {words} 2"),
+    with_phrase(age, :between_including_both, "is from <low> {words} up to <high>"),
   )
 }
 
@@ -80,7 +75,7 @@ test "a joiner makes any phrase loose" {
   )
 
   expect form_of(age, comparison) != :loose
-  expect form_of(age_with(phrase, "{phrase.usual} or so"), comparison) == :loose
+  expect form_of(with_phrase(age, phrase, "{phrase.usual} or so"), comparison) == :loose
   expect form_of(Field { ..age, subject: "age or grade" }, comparison) == :loose
 }
 
@@ -92,21 +87,25 @@ test "each of a check's two phrases has its own form" {
 
 test "only 'between' excuses an 'and', and only its own" {
   expect form_of(age, range) == :plain
-  expect form_of(age_with(:between_including_both, "runs from <low> through <high>"), range)
+  expect form_of(with_phrase(age, :between_including_both, "runs from <low> through <high>"), range)
     == :plain
-  expect form_of(age_with(:between_including_both, "is over <low> and <high> at most"), range)
-    == :loose
-  expect form_of(age_with(:between_including_both, "is between <low> and <high> or on them"), range)
-    == :loose
+  expect form_of(
+    with_phrase(age, :between_including_both, "is over <low> and <high> at most"),
+    range,
+  ) == :loose
+  expect form_of(
+    with_phrase(age, :between_including_both, "is between <low> and <high> or on them"),
+    range,
+  ) == :loose
 }
 
 test "a list needs its marker" {
-  expect form_of(age_with(:one_of, "is any of <values>"), :one_of([n(1), n(2)])) == :list
-  expect form_of(age_with(:one_of, "is <values>"), :one_of([n(1), n(2)])) == :loose
+  expect form_of(with_phrase(age, :one_of, "is any of <values>"), :one_of([n(1), n(2)])) == :list
+  expect form_of(with_phrase(age, :one_of, "is <values>"), :one_of([n(1), n(2)])) == :loose
 }
 
 test "a loose phrase makes a sentence only by itself, and otherwise gets its own line" {
-  phrase_table = PhraseTable([age_with(:at_least, "is <value> or more")])
+  phrase_table = PhraseTable([with_phrase(age, :at_least, "is <value> or more")])
   expect sentence_of(drafted(adult, phrase_table, :sql)) == "Age is 18 or more."
 
   draft = drafted(:all_of([adult, :field("age", :not_equal(n(30)))]), phrase_table, :sql)

@@ -1,9 +1,10 @@
-import ./phrases { CheckPhrases, PhraseTable, Unit }
+import ../tests/helpers/fields { choice_of, with_check, with_phrase }
 import ../tests/helpers/quote_marks { quote_marks }
+import ./phrases { CheckPhrases, PhraseTable, Unit }
 
 const status = Field { name: "status", subject: "status", kind: :text, prefers_plain_labels: true }
 
-const age = Field {
+const age_at_entry = Field {
   name: "age",
   subject: "age at entry",
   kind: :number(Unit {}),
@@ -12,18 +13,10 @@ const age = Field {
 }
 
 fn is_plain(label: Str, field: Field = status) -> Bool {
-  labels = Map<Text, Text>.of_pairs([("A", Text(label)), ("B", "other")])
-  codes = PhraseTable([Field { ..field, kind: :choice(labels) }, age]).plain_codes("status").keys()
+  choice = Field { ..field, kind: choice_of(label, "other") }
+  codes = PhraseTable([choice, age_at_entry]).plain_codes("status").keys()
   expect codes.has("B")
   codes.has("A")
-}
-
-fn status_with(phrase: Phrase, template: Str) -> Field {
-  Field { ..status, phrases: Map.of_pairs([(phrase, Text(template))]) }
-}
-
-fn with_check(passes: Str, does_not_pass: Str, field: Field = status) -> Field {
-  Field { ..field, checks: [CheckPhrases { name: "check", passes, does_not_pass }] }
 }
 
 test "a label with any joiner or quote mark is quoted" {
@@ -91,29 +84,30 @@ test "a label that only resembles a phrase is plain" {
 test "a built-in phrase counts even if it's replaced, or the field is never missing" {
   expect not is_plain(
     "missing",
-    each(status_with(:missing, "wasn't given"), status_with(:equal, "equals <value>"), Field {
-      ..status,
-      can_be_missing: false,
-    }),
+    each(
+      with_phrase(status, :missing, "wasn't given"),
+      with_phrase(status, :equal, "equals <value>"),
+      Field { ..status, can_be_missing: false },
+    ),
   )
 }
 
 test "a label that reads as one of the field's own phrases is quoted" {
   (label, field) = each(
-    ("unknown", status_with(:missing, "is unknown")),
-    ("unknown", status_with(:missing, "is blank or unknown")),
-    ("blank", status_with(:missing, "is blank or unknown")),
-    ("known", status_with(:present, "is given and known")),
-    ("wasn't given", status_with(:missing, "wasn't given")),
-    ("other than new", status_with(:not_equal, "is other than <value>")),
-    ("non-resident", status_with(:not_equal, "is non-<value>")),
-    ("verified", with_check("is verified", "is unverified")),
-    ("unverified", with_check("is verified", "is unverified")),
-    ("pending rev", with_check("is pending rev.", "is done")),
-    ("at least Gold", with_check("is at least <value>", "is below <value>")),
-    ("Gold at best", with_check("is <value> at best", "beats <value>")),
-    ("borders Spain", with_check("borders <value>", "does not border <value>")),
-    ("no pets", with_check("allows <value>", "allows no <value>")),
+    ("unknown", with_phrase(status, :missing, "is unknown")),
+    ("unknown", with_phrase(status, :missing, "is blank or unknown")),
+    ("blank", with_phrase(status, :missing, "is blank or unknown")),
+    ("known", with_phrase(status, :present, "is given and known")),
+    ("wasn't given", with_phrase(status, :missing, "wasn't given")),
+    ("other than new", with_phrase(status, :not_equal, "is other than <value>")),
+    ("non-resident", with_phrase(status, :not_equal, "is non-<value>")),
+    ("verified", with_check(status, "is verified", "is unverified")),
+    ("unverified", with_check(status, "is verified", "is unverified")),
+    ("pending rev", with_check(status, "is pending rev.", "is done")),
+    ("at least Gold", with_check(status, "is at least <value>", "is below <value>")),
+    ("Gold at best", with_check(status, "is <value> at best", "beats <value>")),
+    ("borders Spain", with_check(status, "borders <value>", "does not border <value>")),
+    ("no pets", with_check(status, "allows <value>", "allows no <value>")),
   )
 
   expect is_plain(label)
@@ -127,11 +121,11 @@ test "the table's own phrases count as a field's do" {
 }
 
 test "a label is quoted if a list that has it could spell a phrase" {
-  unmarked = status_with(:one_of, "is <values>")
+  unmarked = with_phrase(status, :one_of, "is <values>")
   label = each("red", "amber")
-  expect not is_plain(label, with_check("is red or amber", "is green", unmarked))
-  expect is_plain(label, with_check("is red or amber", "is green"))
-  expect not is_plain("better", with_check("is <value> or better", "is below <value>"))
+  expect not is_plain(label, with_check(unmarked, "is red or amber", "is green"))
+  expect is_plain(label, with_check(status, "is red or amber", "is green"))
+  expect not is_plain("better", with_check(status, "is <value> or better", "is below <value>"))
 }
 
 test "a label that says something of a field is quoted" {

@@ -1,8 +1,9 @@
 import ../logic/condition { Check, Comparison, Condition }
 import ../tests/helpers/conditions { adult, check_of, june, march, n }
+import ../tests/helpers/fields { number_field, with_check, with_phrase }
 import ../tests/helpers/sample_table { sample_table }
 import ./draft { drafted }
-import ./phrases { CheckPhrases, Field, Phrase, PhraseTable, Unit }
+import ./phrases { Field, PhraseTable, Unit }
 
 const in_france = Condition.field("country", :equal(:text("FR")))
 const nearby = Condition.field("country", :one_of([:text("FR"), :text("ES")]))
@@ -68,15 +69,12 @@ expect capitalized("iPhone model is 3") == "iPhone model is 3"
 
 test "a sentence ends with one full stop, whoever's words come last" {
   words = each("approx", "approx.", "sq. ft", "sq. ft.")
-  plain = Field { name: "area", subject: "area", kind: :number(Unit {}) }
+  plain = number_field("area")
   (field, comparison) = each<(Field, Comparison)>(
     (Field { ..plain, kind: :number(Unit { after: " {words}" }) }, :at_least(n(2))),
     (Field { ..plain, kind: :number(Unit { after_one: " {words}" }) }, :one_of([n(0), n(1)])),
-    (Field { ..plain, phrases: Map.of_pairs([(Phrase.present, "is in {words}")]) }, :present),
-    (
-      Field { ..plain, checks: [CheckPhrases { name: "own", passes: words, does_not_pass: "no" }] },
-      :passes(Check { name: "own" }),
-    ),
+    (with_phrase(plain, :present, "is in {words}"), :present),
+    (with_check(plain, words, "no"), :passes(Check { name: "own" })),
   )
 
   text = sentence_of(drafted(:field("area", comparison), PhraseTable([field]), :sql))

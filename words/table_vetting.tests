@@ -1,10 +1,5 @@
+import ../tests/helpers/fields { age, choice_of, with_check, with_phrase }
 import ./phrases { CheckPhrases, Kind, PhraseTable, Unit }
-
-const age = Field { name: "age", subject: "age", kind: :number(Unit {}) }
-
-fn age_with(phrase: Phrase, template: Str) -> Field {
-  Field { ..age, phrases: Map.of_pairs([(phrase, Text(template))]) }
-}
 
 test "the built-in phrases pass their own checks" {
   kind = each(Kind.number(Unit {}), Kind.date, Kind.text)
@@ -15,11 +10,11 @@ test "no two phrases may read alike" {
   changed = each(Phrase.all)
   other = each(Phrase.all)
   if changed == other { return }
-  expect PhraseTable([age_with(changed, other.usual)]) fails TableError { .. }
+  expect PhraseTable([with_phrase(age, changed, other.usual)]) fails TableError { .. }
 }
 
 test "case and spacing don't tell an included bound from an excluded one" {
-  expect PhraseTable([age_with(:more_than, " is At  least <value>")]) fails TableError {
+  expect PhraseTable([with_phrase(age, :more_than, " is At  least <value>")]) fails TableError {
     field: "age",
     reason: :repeated,
     ..,
@@ -30,8 +25,8 @@ test "a character that doesn't show doesn't tell two things apart" {
   hidden = each("\u{ad}", "\u{200b}", "\u{200d}", "\u{2060}", "\u{fe0f}", "\u{feff}")
   labels = Map<Text, Text>.of_pairs([("CG", "Congo"), ("CD", "Congo{hidden}")])
   fields = each<List<Field>>(
-    [age_with(:more_than, "is at le{hidden}ast <value>")],
-    [age_with(:more_than, "is at {hidden} least <value>")],
+    [with_phrase(age, :more_than, "is at le{hidden}ast <value>")],
+    [with_phrase(age, :more_than, "is at {hidden} least <value>")],
     [age, Field { ..age, name: "years", subject: "{hidden}age" }],
     [Field { ..age, kind: :choice(labels) }],
   )
@@ -45,7 +40,7 @@ test "words that don't show are blank" {
 
 test "a phrase has to show each of its values once" {
   template = each("is from <low>", "is <low> to <value>", "is <low> to <high>, so <high>")
-  expect PhraseTable([age_with(:between_including_both, template)]) fails TableError {
+  expect PhraseTable([with_phrase(age, :between_including_both, template)]) fails TableError {
     reason: :wrong_slots,
     ..,
   }
@@ -87,13 +82,13 @@ test "names, subjects and labels can't be repeated" {
   }
 }
 
-fn choice_of(first: Str, second: Str) -> Field {
-  Field { ..age, kind: :choice(Map.of_pairs([("A", Text(first)), ("B", Text(second))])) }
-}
-
 test "'ß' reads like 'ss', but a full-width letter doesn't read like the usual one" {
-  expect PhraseTable([choice_of("Gießen", "Giessen")]) fails TableError { reason: :repeated, .. }
-  expect PhraseTable([choice_of("A1", "\u{ff21}1")]) succeeds
+  expect PhraseTable([Field { ..age, kind: choice_of("Gießen", "Giessen") }]) fails TableError {
+    reason: :repeated,
+    ..,
+  }
+
+  expect PhraseTable([Field { ..age, kind: choice_of("A1", "\u{ff21}1") }]) succeeds
 }
 
 test "words can't be blank, or break a line" {
@@ -109,10 +104,6 @@ test "words can't be blank, or break a line" {
   }
 }
 
-fn even_with(passes: Str, does_not_pass: Str) -> Field {
-  Field { ..age, checks: [CheckPhrases { name: "even", passes, does_not_pass }] }
-}
-
 // Chooses among all the places where a field can have words of the application's own.
 fn each_field_with(words: Str) -> Field {
   each(
@@ -120,11 +111,11 @@ fn each_field_with(words: Str) -> Field {
     Field { ..age, kind: :number(Unit { before: words }) },
     Field { ..age, kind: :number(Unit { after: words }) },
     Field { ..age, kind: :number(Unit { after_one: Text(words) }) },
-    Field { ..age, kind: :choice(Map.of_pairs([("A", Text("first")), ("B", Text(words))])) },
-    even_with(words, "is odd"),
-    even_with("is even", words),
-    age_with(:missing, words),
-    age_with(:between_excluding_both, "<low> {words} <high>"),
+    Field { ..age, kind: choice_of("first", words) },
+    with_check(age, words, "is odd"),
+    with_check(age, "is even", words),
+    with_phrase(age, :missing, words),
+    with_phrase(age, :between_excluding_both, "<low> {words} <high>"),
   )
 }
 
@@ -154,7 +145,7 @@ test "the table's own phrases are vetted as a field's are" {
 }
 
 test "a phrase is compared with the built-in ones for its own kind of field" {
-  field = age_with(:at_most, "is before <value>")
+  field = with_phrase(age, :at_most, "is before <value>")
   expect PhraseTable([field]) succeeds
   expect PhraseTable([Field { ..field, kind: :date }]) fails TableError { reason: :repeated, .. }
 }
@@ -162,27 +153,32 @@ test "a phrase is compared with the built-in ones for its own kind of field" {
 test "no phrase may lose a placeholder, or gain one" {
   phrase = each(Phrase.all)
   slot = each("<value>", "<values>", "<low>", "<high>")
-  expect PhraseTable([age_with(phrase, "{phrase.usual} {slot}")]) fails TableError {
+  expect PhraseTable([with_phrase(age, phrase, "{phrase.usual} {slot}")]) fails TableError {
     reason: :wrong_slots,
     ..,
   }
 
   if phrase.usual.contains(slot) {
-    expect PhraseTable([age_with(phrase, phrase.usual.replace(slot, "it"))]) fails TableError {
-      reason: :wrong_slots,
-      ..,
-    }
+    expect PhraseTable([
+      with_phrase(age, phrase, phrase.usual.replace(slot, "it")),
+    ]) fails TableError { reason: :wrong_slots, .. }
   }
 }
 
 test "either phrase of a check has its operand once, and no other placeholder" {
   wrong = each("is near <value> <value>", "is near <value> <values>", "is near <value> <low>")
-  field = each(even_with(wrong, "is far from <value>"), even_with("is far from <value>", wrong))
+  field = each(
+    with_check(age, wrong, "is far from <value>"),
+    with_check(age, "is far from <value>", wrong),
+  )
   expect PhraseTable([field]) fails TableError { reason: :wrong_slots, .. }
 }
 
 test "a check's phrases can't read like each other, or like another check's" {
-  expect PhraseTable([even_with("is even", "Is  even")]) fails TableError { reason: :repeated, .. }
+  expect PhraseTable([with_check(age, "is even", "Is  even")]) fails TableError {
+    reason: :repeated,
+    ..,
+  }
 
   even = CheckPhrases { name: "even", passes: "is even", does_not_pass: "is odd" }
   odd = CheckPhrases { name: "odd", passes: "is odd", does_not_pass: "is not odd" }

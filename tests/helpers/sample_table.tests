@@ -1,31 +1,14 @@
 // A phrase table with a field of each kind, for the other tests.
 
-import ../../words/phrases { CheckPhrases, Field, PhraseTable, Unit }
+import ../../words/phrases { Field, PhraseTable, Unit }
+import ./fields { age, borders, contains, yes_or_no }
 
 pub fn sample_table() -> PhraseTable {
-  contains = CheckPhrases {
-    name: "contains",
-    passes: "contains <value>",
-    does_not_pass: "does not contain <value>",
-  }
-
-  verified = CheckPhrases {
-    name: "verified",
-    passes: "is verified",
-    does_not_pass: "is not verified",
-  }
-
-  borders = CheckPhrases {
-    name: "borders",
-    passes: "borders <value>",
-    does_not_pass: "does not border <value>",
-  }
-
   countries =
     Map<Text, Text>.of_pairs([("ES", "Spain"), ("FR", "France"), ("TT", "Trinidad and Tobago")])
 
   PhraseTable([
-    Field { name: "age", subject: "age", kind: :number(Unit {}) },
+    age,
     Field { name: "score", subject: "score", kind: :number(Unit {}), can_be_missing: false },
     Field {
       name: "balance",
@@ -38,7 +21,12 @@ pub fn sample_table() -> PhraseTable {
       kind: :number(Unit { after: " nights", after_one: " night" }),
     },
     Field { name: "joined", subject: "joining date", kind: :date },
-    Field { name: "email", subject: "email", kind: :text, checks: [contains, verified] },
+    Field {
+      name: "email",
+      subject: "email",
+      kind: :text,
+      checks: [contains, yes_or_no("verified")],
+    },
     Field { name: "country", subject: "country", kind: :choice(countries), checks: [borders] },
   ]) catch e {
     panic("{e}")
