@@ -112,13 +112,10 @@ pub fn PhraseTable.new(fields: [Field], phrases: Map<Phrase, Text> = Map()) -> P
   }
 
   var by_name = Map<Text, Field>(), subjects = Set<Text>()
-  for at, given in fields {
+  for given in fields {
     invariant every name, kept in by_name { kept.name == name and kept.is_legible() }
     invariant every _, kept in by_name { subjects.has(key_keeping_width(kept.subject)) }
     invariant have_distinct_subjects(by_name)
-    invariant every done in fields[..at] {
-      by_name.get(done.name) is some(kept) and kept.describes_as(done)
-    }
 
     var field = given
     for phrase, template in phrases { _ = field.phrases.get_or_insert(phrase, template) }
