@@ -34,6 +34,8 @@ pub fn can_share_is(parts: [Draft]) -> Bool {
 // Returns none if the phrase has no value.
 pub fn value_place_of(field: Field, comparison: Comparison) -> ValuePlace? {
   template = template_for(field, comparison)
+
+  // A list begins with words such as "one of", so it's never first.
   is_first = comparison is not :one_of(_) | :none_of(_) and has_value_after_is(template)
   if has_own_words(field, comparison) {
     after = try after_first_value(visible(template))
